@@ -5,10 +5,54 @@ pub module
 
 must not panic
 
+import ./hashing
 import ./rule
 
+// A taper amplitude in units of 2^-32, from 0 to `full_amplitude` inclusive.
 pub type Amplitude = rule.Amplitude
+
+// A phase shifter's number of bits, from 0 to 32.
 pub type PhaseBits = rule.PhaseBits
+
+// Either `:off`, or `:on(step)` with a dither step below 2^phase_bits.
 pub type Setting = rule.Setting
 
+// This is 2^32, and not 0xffff_ffff.
 pub const full_amplitude: Amplitude = rule.full_amplitude
+
+// What a controller knows about one array. It never changes, so tasks can share it.
+pub type Thinner { key: [u8; 16], pub readonly array_id: u64, pub readonly phase_bits: PhaseBits }
+
+pub fn Thinner.new(key: [u8; 16], array_id: u64, phase_bits: PhaseBits) -> Thinner {
+  claim result.key == key and result.array_id == array_id and result.phase_bits == phase_bits
+
+  Thinner { key, array_id, phase_bits }
+}
+
+// Returns one element's setting for a beam.
+pub fn Thinner.setting(self, beam: u64, element: u32, amplitude: Amplitude) -> Setting
+    uses nothing {
+  spec hash = hashing.element_hash(@key, @array_id, beam, element)
+
+  claim result == rule.decide(hash, amplitude, @phase_bits)
+  claim rule.is_safe(result, amplitude, @phase_bits)
+  claim never allocates
+  claim never frees
+  claim terminates
+
+  rule.decide(hashing.element_hash(@key, @array_id, beam, element), amplitude, @phase_bits)
+}
+
+// Raising an element's amplitude never turns it off, or changes its dither.
+pub proof fn more_amplitude_keeps_the_setting(
+  thinner: Thinner,
+  beam: u64,
+  element: u32,
+  lower: Amplitude,
+  higher: Amplitude,
+) {
+  require lower <= higher
+  claim if thinner.setting(beam, element, lower) is :on(step) {
+    thinner.setting(beam, element, higher) == :on(step)
+  }
+}
