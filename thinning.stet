@@ -56,3 +56,48 @@ pub proof fn more_amplitude_keeps_the_setting(
     thinner.setting(beam, element, higher) == :on(step)
   }
 }
+
+pub type PatternError = sizes_differ | too_many_elements
+
+PatternError is Shown {
+  fn text(self) -> Text {
+    match self {
+      :sizes_differ => "a pattern needs exactly one setting for each amplitude"
+      :too_many_elements => "an element's number can't be above {u32.max_value()}"
+    }
+  }
+}
+
+// Overwrites `settings` with a beam's pattern. A controller that drives only part of the array
+// passes that part's amplitudes, and the number of its first element.
+pub fn Thinner.fill_pattern(
+  self,
+  beam: u64,
+  amplitudes: [Amplitude],
+  edit settings: [Setting],
+  first_element: u32 = 0,
+) fails PatternError uses nothing {
+  claim succeeds
+    == (settings.size == amplitudes.size and first_element + amplitudes.size <= 1 << 32)
+  claim if fails { settings == old settings }
+  claim if succeeds {
+    every i in 0..amplitudes.size {
+      settings[i] == @setting(beam, u32(first_element + i), amplitudes[i])
+    }
+  }
+
+  claim if succeeds {
+    every i in 0..amplitudes.size { rule.is_safe(settings[i], amplitudes[i], @phase_bits) }
+  }
+
+  claim never allocates
+  claim never frees
+  claim terminates
+
+  if settings.size != amplitudes.size { fail :sizes_differ }
+  if Int(first_element) + amplitudes.size > 1 << 32 { fail :too_many_elements }
+
+  for i, amplitude in amplitudes {
+    settings[i] = @setting(beam, u32(Int(first_element) + i), amplitude)
+  }
+}

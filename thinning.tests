@@ -40,3 +40,108 @@ test "zero is off, and full is on with a step that fits" (
   expect thinner.setting(beam, element, full_amplitude) is :on(step)
     and Int(step) < 1 << thinner.phase_bits
 }
+
+fn pattern(
+  thinner: Thinner,
+  beam: u64,
+  amplitudes: [Amplitude],
+  first_element: u32 = 0,
+) -> List<Setting> {
+  // No test here expects this step, so it shows up if an element is skipped.
+  var settings = List.filled(amplitudes.size, Setting.on(0xdead_beef))
+  thinner.fill_pattern(beam, amplitudes, edit settings, first_element)
+  settings
+}
+
+test "a pattern is the one that another implementation gave" {
+  expect pattern(Thinner(key, 7, 6), 42, [half; 12]) == known_pattern
+}
+
+test "controllers that divide up an array agree with one that drives it all" (
+  thinner: Thinner,
+  beam: u64,
+  left: List<Amplitude>,
+  right: List<Amplitude>,
+) {
+  expect pattern(thinner, beam, left) + pattern(thinner, beam, right, u32(left.size))
+    == pattern(thinner, beam, left + right)
+}
+
+test "coming back to a beam restores its pattern" {
+  thinner = Thinner(key, 7, 6)
+  var settings = [Setting.off; 12]
+  for beam in [42, 43, 42] { thinner.fill_pattern(u64(beam), [half; 12], edit settings) }
+  expect settings[..] == known_pattern
+}
+
+test "an empty array has an empty pattern" {
+  expect pattern(Thinner(key, 7, 6), 42, [], each(0, u32.max_value())).is_empty()
+}
+
+test "a buffer of the wrong size is refused, and left alone" {
+  before = List.filled(each(0, 11, 13), Setting.on(1))
+  var settings = copy before
+  expect Thinner(key, 7, 6).fill_pattern(42, [half; 12], edit settings) fails :sizes_differ
+  expect settings == before
+}
+
+test "element numbers reach the largest u32, and don't wrap around" {
+  thinner = Thinner(key, u64.max_value(), 32)
+  beam = u64.max_value()
+  expect pattern(thinner, beam, [full_amplitude; 16], 0xffff_fff0).last() == :on(0xe22b_f727)
+  expect pattern(thinner, beam, [full_amplitude; 16], 0xffff_fff1) fails :too_many_elements
+}
+
+// The rest test that real hashes behave like random ones. Each allows four standard deviations.
+
+const trials = 8192
+
+fn is_plausible(count: Int, among: Int, probability: F64) -> Bool {
+  mean = F64(among) * probability
+  (F64(count) - mean).abs() <= 4.0 * (mean * (1.0 - probability)).sqrt()
+}
+
+fn live_count(settings: [Setting]) -> Int { settings.count(setting => setting is :on(_)) }
+
+test "the share of live elements follows the amplitude" {
+  sixteenths = each(0, 1, 8, 15, 16)
+  amplitude: Amplitude = sixteenths << 28
+  settings = pattern(Thinner(key, 7, 6), 42, List.filled(trials, amplitude))
+  expect is_plausible(live_count(settings), trials, F64(sixteenths) / 16.0)
+}
+
+test "the share of beams that keep one element follows its amplitude" {
+  thinner = Thinner(key, 7, 6)
+  settings = List.filled_by(trials, beam => thinner.setting(u64(beam), 5, 1 << 30))
+  expect is_plausible(live_count(settings), trials, 0.25)
+}
+
+test "live elements get every dither step evenly, even at a low amplitude" {
+  settings = pattern(Thinner(key, 7, 3), 42, List.filled(trials, Amplitude(1 << 29)))
+  for step in 0..8 {
+    expect is_plausible(
+      settings.count(setting => setting == :on(u32(step))),
+      live_count(settings),
+      0.125,
+    )
+  }
+}
+
+test "another key, array or beam gives an unrelated pattern" {
+  var other_key = key
+  other_key[15] ^= 0x80
+
+  amplitudes = List.filled(trials, half)
+  original = pattern(Thinner(key, 7, 0), 42, amplitudes)
+  (thinner, beam) = each(
+    (Thinner(other_key, 7, 0), 42),
+    (Thinner(key, 8, 0), 42),
+    (Thinner(key, 7, 0), 43),
+    (Thinner(key, 42, 0), 7),
+  )
+  other = pattern(thinner, u64(beam), amplitudes)
+
+  var matches = 0
+  for i, setting in original { matches += Int(setting == other[i]) }
+  expect is_plausible(matches, trials, 0.5)
+}
