@@ -20,6 +20,12 @@ pub type Setting = rule.Setting
 // This is 2^32, and not 0xffff_ffff.
 pub const full_amplitude: Amplitude = rule.full_amplitude
 
+// Returns the amplitude nearest to a fraction from 0 to 1, or none if that's out of range or the
+// fraction is NaN. It rounds first, because a window's formula can miss 0 or 1 by a rounding error.
+pub fn amplitude_of(fraction: F64) -> Amplitude? {
+  (fraction * F64(full_amplitude)).round().to_int(0, full_amplitude)
+}
+
 // What a controller knows about one array. It never changes, so tasks can share it.
 pub type Thinner { key: [u8; 16], pub readonly array_id: u64, pub readonly phase_bits: PhaseBits }
 

@@ -41,6 +41,28 @@ test "zero is off, and full is on with a step that fits" (
     and Int(step) < 1 << thinner.phase_bits
 }
 
+test "a fraction becomes the nearest amplitude" {
+  expect amplitude_of(0.0) == 0
+    and amplitude_of(0.5) == half
+    and amplitude_of(1.0) == full_amplitude
+  expect amplitude_of(0.1) == 429_496_730  // From 429,496,729.6.
+  expect amplitude_of(0.2) == 858_993_459  // From 858,993,459.2.
+}
+
+test "every amplitude survives a trip through a float" (amplitude: Amplitude) {
+  expect amplitude_of(F64(amplitude) / 4_294_967_296.0) == amplitude
+}
+
+test "a window's rounding error is accepted" {
+  blackman_edge = 0.42 - 0.5 + 0.08
+  expect blackman_edge < 0.0 and amplitude_of(blackman_edge) == 0
+  expect amplitude_of(1.0 + F64.epsilon()) == full_amplitude
+}
+
+test "a fraction that's out of range is refused" {
+  expect amplitude_of(each(-1e-9, 1.0 + 1e-9, -1.0, 50.0, F64.infinity(), 0.0 / 0.0)) is none
+}
+
 fn pattern(
   thinner: Thinner,
   beam: u64,
