@@ -11,3 +11,13 @@ test "the hash matches OpenSSL's for the smallest and largest inputs" {
   expect element_hash(key, u64.max_value(), u64.max_value(), u32.max_value())
     == 0x4eee_e877_e22b_f727
 }
+
+test "the fast hash is the standard one" (
+  any_key: [u8; 16],
+  array_id: u64,
+  beam: u64,
+  element: u32,
+) {
+  expect BeamHasher(any_key, array_id, beam).hash(element)
+    == element_hash(any_key, array_id, beam, element)
+}

@@ -5,7 +5,7 @@ pub module
 
 must not panic
 
-import ./hashing
+import ./hashing { BeamHasher }
 import ./rule
 
 // A taper amplitude in units of 2^-32, from 0 to `full_amplitude` inclusive.
@@ -88,6 +88,17 @@ pub fn Thinner.fill_pattern(
   claim if fails { settings == old settings }
   claim if succeeds {
     every i in 0..amplitudes.size {
+      settings[i] == fast_setting(
+        BeamHasher(@key, @array_id, beam),
+        @phase_bits,
+        first_element + i,
+        amplitudes[i],
+      )
+    }
+  }
+
+  tested claim if succeeds {
+    every i in 0..amplitudes.size {
       settings[i] == @setting(beam, u32(first_element + i), amplitudes[i])
     }
   }
@@ -103,7 +114,54 @@ pub fn Thinner.fill_pattern(
   if settings.size != amplitudes.size { fail :sizes_differ }
   if Int(first_element) + amplitudes.size > 1 << 32 { fail :too_many_elements }
 
-  for i, amplitude in amplitudes {
-    settings[i] = @setting(beam, u32(Int(first_element) + i), amplitude)
+  hasher = BeamHasher(@key, @array_id, beam)
+  fill_settings(hasher, @phase_bits, first_element, amplitudes, edit settings)
+}
+
+// Eight hashes fill one AVX-512 vector, or two of AVX2's. More at once was no faster.
+const lanes = 8
+
+simd fn fill_settings(
+  hasher: BeamHasher,
+  phase_bits: PhaseBits,
+  first_element: u32,
+  amplitudes: [Amplitude],
+  edit settings: [Setting],
+) {
+  require settings.size == amplitudes.size, Int(first_element) + amplitudes.size <= 1 << 32
+  claim every i in 0..amplitudes.size {
+    settings[i] == fast_setting(hasher, phase_bits, first_element + i, amplitudes[i])
   }
+
+  var at: Size = 0
+  while at + lanes <= amplitudes.size {
+    invariant every i in 0..at {
+      settings[i] == fast_setting(hasher, phase_bits, first_element + i, amplitudes[i])
+    }
+
+    // Hashing has a loop of its own, because one that stores a Setting isn't vectorized.
+    var hashes = [u64(0); lanes]
+    for k in 0..lanes { hashes[k] = hasher.hash(u32(Int(first_element) + at + k)) }
+    for k in 0..lanes {
+      settings[at + k] = rule.decide(hashes[k], amplitudes[at + k], phase_bits)
+    }
+
+    at += lanes
+  }
+
+  for i in at..amplitudes.size {
+    settings[i] = rule.decide(hasher.hash(u32(Int(first_element) + i)), amplitudes[i], phase_bits)
+  }
+}
+
+// An element's setting depends on nothing else, such as its lane or its place in the buffer.
+spec fn fast_setting(
+  hasher: BeamHasher,
+  phase_bits: PhaseBits,
+  element: Int,
+  amplitude: Amplitude,
+) -> Setting {
+  require 0 <= element < 1 << 32
+
+  rule.decide(hasher.hash(u32(element)), amplitude, phase_bits)
 }

@@ -89,6 +89,19 @@ test "controllers that divide up an array agree with one that drives it all" (
     == pattern(thinner, beam, left + right)
 }
 
+// These sizes give up to three whole groups of lanes, with every possible remainder.
+test "a pattern has each element's own setting" (
+  thinner: Thinner,
+  beam: u64,
+  first: u32,
+  taper: [Amplitude; 32],
+) {
+  for size in 0..min(32, (1 << 32) - Int(first) + 1) {
+    expected = List.filled_by(size, i => thinner.setting(beam, u32(Int(first) + i), taper[i]))
+    expect pattern(thinner, beam, taper[..size], first) == expected
+  }
+}
+
 test "coming back to a beam restores its pattern" {
   thinner = Thinner(key, 7, 6)
   var settings = [Setting.off; 12]
