@@ -44,6 +44,7 @@ pub fn Thinner.setting(self, beam: u64, element: u32, amplitude: Amplitude) -> S
   claim rule.is_safe(result, amplitude, @phase_bits)
   claim never allocates
   claim never frees
+  claim never panics
   claim terminates
 
   rule.decide(hashing.element_hash(@key, @array_id, beam, element), amplitude, @phase_bits)
@@ -109,6 +110,7 @@ pub fn Thinner.fill_pattern(
 
   claim never allocates
   claim never frees
+  claim never panics
   claim terminates
 
   if settings.size != amplitudes.size { fail :sizes_differ }
