@@ -2,5 +2,5 @@
 set -e
 
 # Only an optimized build has the real vector instructions. Other tests run a lane at a time.
-stet build test/programs/every_element.stet -o tmp/every_element
+stet build bench/every_element.stet -o tmp/every_element
 tmp/every_element
