@@ -10,3 +10,8 @@
 3. A phase shifter is never given a step that doesn't fit its bits.
 4. Controllers with the same key and inputs get the same pattern, on any processor, whatever they computed before, and however they divide up the array.
 5. A beam switch never touches the heap, crashes or hangs.
+
+## Other rules
+- Each beam draws its own pattern, so an element may be on for one beam and off for the next.
+- The number of live elements varies from beam to beam. Only its average follows the taper.
+- A dither step is drawn evenly from the shifter's whole range, 0 to 2^bits - 1. Turning it into a phase is the caller's job. With 0 bits, every step is 0.
