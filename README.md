@@ -41,12 +41,13 @@ An amplitude is a whole number of 2^-32ths, from 0 to `full_amplitude`, which is
 - An element stays on exactly when the top 32 bits of its hash are below its amplitude, so the share of all 2^64 hashes that keep it is exactly its amplitude.
 - Amplitude zero is never on, full amplitude is never off, and a dither step always fits the phase shifter's bits.
 - An element's setting depends only on the key, array, beam, element number, amplitude and phase bits, and not on what the buffer held or how the array is divided among calls of `fill_pattern`.
-- `setting` uses the hash given above, and raising an element's amplitude there never turns it off or changes its dither.
+- `setting` and `fill_pattern` give the same settings, and both follow the three formulas above.
+- Raising an element's amplitude never turns it off or changes its dither.
 - `fill_pattern` fails only for the two reasons above, and then leaves the buffer as it was.
 - `fill_pattern` and `setting` always finish, never panic, and never allocate or free memory. The last is checked on this package's own native build, and not again in your program or for JavaScript.
 
 ## What's only tested
-- `fill_pattern` has its own vectorized SipHash. That it gives the same settings as `setting` is tested on generated inputs, on answers from OpenSSL, and on a sample from a run of all 2^32 element numbers.
+- That the built program's vector instructions do what the proved source says. That's tested on a sample from a run of all 2^32 element numbers.
 - That real hashes behave like random ones: the share of live elements follows the amplitude, dither steps are even, and another key, array or beam gives an unrelated pattern.
 - `amplitude_of`.
 

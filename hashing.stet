@@ -1,17 +1,23 @@
 // The keyed hash of array, beam and element. Controllers in the field have to agree on it, so any
 // change to its value is a change to every pattern.
 
+part proofs/hashing
+
 import siphash
 
 const message_size = 20
 
+// The hash that README.md publishes for other implementations.
+pub spec fn published_hash(key: [u8; 16], array_id: u64, beam: u64, element: u32) -> u64 {
+  siphash.siphash_spec(key[..], message_of(array_id, beam, element), 2, 4)
+}
+
+spec fn message_of(array_id: u64, beam: u64, element: u32) -> [u8] {
+  array_id.le_bytes()[..] + beam.le_bytes()[..] + element.le_bytes()[..]
+}
+
 pub fn element_hash(key: [u8; 16], array_id: u64, beam: u64, element: u32) -> u64 {
-  claim result == siphash.siphash_spec(
-    key[..],
-    array_id.le_bytes()[..] + beam.le_bytes()[..] + element.le_bytes()[..],
-    2,
-    4,
-  )
+  claim result == published_hash(key, array_id, beam, element)
 
   var message = [u8(0); message_size]
   message[..8].copy_from(array_id.le_bytes())
@@ -32,6 +38,14 @@ pub inline fn BeamHasher.new(key: [u8; 16], array_id: u64, beam: u64) -> BeamHas
 pub inline fn BeamHasher.hash(self, element: u32) -> u64 {
   // SipHash's last word has the message's size in its top byte.
   @state.absorb((u64(message_size) << 56) | u64(element)).finish()
+}
+
+pub proof fn beam_hasher_is_published(key: [u8; 16], array_id: u64, beam: u64, element: u32) {
+  claim BeamHasher(key, array_id, beam).hash(element)
+    == published_hash(key, array_id, beam, element)
+
+  beam_hasher_matches_model(key, array_id, beam, element)
+  model_is_standard(key, array_id, beam, element)
 }
 
 // SipHash-2-4, with the names that Aumasson and Bernstein's paper uses.

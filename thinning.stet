@@ -38,7 +38,7 @@ pub fn Thinner.new(key: [u8; 16], array_id: u64, phase_bits: PhaseBits) -> Thinn
 // Returns one element's setting for a beam.
 pub fn Thinner.setting(self, beam: u64, element: u32, amplitude: Amplitude) -> Setting
     uses nothing {
-  spec hash = hashing.element_hash(@key, @array_id, beam, element)
+  spec hash = hashing.published_hash(@key, @array_id, beam, element)
 
   claim result == rule.decide(hash, amplitude, @phase_bits)
   claim rule.is_safe(result, amplitude, @phase_bits)
@@ -89,17 +89,6 @@ pub fn Thinner.fill_pattern(
   claim if fails { settings == old settings }
   claim if succeeds {
     every i in 0..amplitudes.size {
-      settings[i] == fast_setting(
-        BeamHasher(@key, @array_id, beam),
-        @phase_bits,
-        first_element + i,
-        amplitudes[i],
-      )
-    }
-  }
-
-  tested claim if succeeds {
-    every i in 0..amplitudes.size {
       settings[i] == @setting(beam, u32(first_element + i), amplitudes[i])
     }
   }
@@ -118,6 +107,12 @@ pub fn Thinner.fill_pattern(
 
   hasher = BeamHasher(@key, @array_id, beam)
   fill_settings(hasher, @phase_bits, first_element, amplitudes, edit settings)
+
+  prove every i in 0..amplitudes.size {
+    settings[i] == @setting(beam, u32(first_element + i), amplitudes[i])
+  } by {
+    hashing.beam_hasher_is_published(@key, @array_id, beam, u32(first_element + i))
+  }
 }
 
 // Eight hashes fill one AVX-512 vector, or two of AVX2's. More at once was no faster.
