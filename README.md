@@ -24,7 +24,7 @@ fn main() {
 | Call | What it does |
 |-|-|
 | `Thinner(key, array_id, phase_bits)` | Describes an array whose phase shifters have 0 to 32 bits. |
-| `fill_pattern(beam, amplitudes, edit settings, first_element = 0)` | Sets each element to `:off` or `:on(step)`. A controller that drives part of an array passes the number of that part's first element. It fails if the two lists differ in size, or an element's number wouldn't fit in 32 bits. |
+| `fill_pattern(beam, amplitudes, edit settings, first_element = 0)` | Sets each element to `:off` or `:on(step)`. A controller that drives part of an array passes the number of that part's first element. It fails with `:sizes_differ` if the two lists differ in size, and otherwise with `:too_many_elements` if an element's number wouldn't fit in 32 bits. |
 | `setting(beam, element, amplitude)` | Returns one element's setting. |
 | `amplitude_of(fraction)` | Rounds a float to the nearest amplitude, or returns none if that isn't from 0 to 1. |
 
@@ -43,7 +43,7 @@ An amplitude is a whole number of 2^-32ths, from 0 to `full_amplitude`, which is
 - An element's setting depends only on the key, array, beam, element number, amplitude and phase bits, and not on what the buffer held or how the array is divided among calls of `fill_pattern`.
 - `setting` and `fill_pattern` give the same settings, and both follow the three formulas above.
 - Raising an element's amplitude never turns it off or changes its dither.
-- `fill_pattern` fails only for the two reasons above, and then leaves the buffer as it was.
+- `fill_pattern` fails exactly when the table above says, with the error that it names, and then leaves the buffer as it was.
 - `fill_pattern` and `setting` always finish, never panic, and never allocate or free memory. The last is checked on this package's own native build, and not again in your program or for JavaScript.
 
 ## What's only tested

@@ -86,6 +86,9 @@ pub fn Thinner.fill_pattern(
 ) fails PatternError uses nothing {
   claim succeeds
     == (settings.size == amplitudes.size and first_element + amplitudes.size <= 1 << 32)
+  claim (fails :sizes_differ) == (settings.size != amplitudes.size)
+  claim (fails :too_many_elements)
+    == (settings.size == amplitudes.size and first_element + amplitudes.size > 1 << 32)
   claim if fails { settings == old settings }
   claim if succeeds {
     every i in 0..amplitudes.size {

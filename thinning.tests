@@ -114,7 +114,7 @@ test "an empty array has an empty pattern" {
 }
 
 test "a buffer of the wrong size is refused, and left alone" {
-  before = List.filled(each(0, 11, 13), Setting.on(1))
+  before = List.filled(each(0, 11, 13, 4096), Setting.on(1))
   var settings = copy before
   expect Thinner(key, 7, 6).fill_pattern(42, [half; 12], edit settings) fails :sizes_differ
   expect settings == before
@@ -125,6 +125,17 @@ test "element numbers reach the largest u32, and don't wrap around" {
   beam = u64.max_value()
   expect pattern(thinner, beam, [full_amplitude; 16], 0xffff_fff0).last() == :on(0xe22b_f727)
   expect pattern(thinner, beam, [full_amplitude; 16], 0xffff_fff1) fails :too_many_elements
+}
+
+test "a call with both faults is refused for its sizes" {
+  var settings = [Setting.off; 3]
+  expect Thinner(key, 7, 6)
+    .fill_pattern(42, [half; 2], edit settings, u32.max_value()) fails :sizes_differ
+}
+
+test "each error says what was wrong" {
+  expect "{PatternError.sizes_differ}" == "a pattern needs exactly one setting for each amplitude"
+  expect "{PatternError.too_many_elements}" == "an element's number can't be above 4294967295"
 }
 
 // The rest test that real hashes behave like random ones. Each allows four standard deviations.
