@@ -26,7 +26,7 @@ fn main() {
 | `Thinner(key, array_id, phase_bits)` | Describes an array whose phase shifters have 0 to 32 bits. |
 | `fill_pattern(beam, amplitudes, edit settings, first_element = 0)` | Sets each element to `:off` or `:on(step)`. A controller that drives part of an array passes the number of that part's first element. It fails with `:sizes_differ` if the two lists differ in size, and otherwise with `:too_many_elements` if an element's number wouldn't fit in 32 bits. |
 | `setting(beam, element, amplitude)` | Returns one element's setting. |
-| `amplitude_of(fraction)` | Rounds a float to the nearest amplitude, or returns none if that isn't from 0 to 1. |
+| `amplitude_of(fraction)` | Rounds a float to the nearest amplitude, or to the larger of two that are equally near. It returns none for NaN, or for a float that's 2^-33 or more outside 0 to 1. |
 
 An amplitude is a whole number of 2^-32ths, from 0 to `full_amplitude`, which is **2^32 and not `0xffff_ffff`**. If your controllers' math libraries differ, work out the taper once and give them all the same whole numbers.
 

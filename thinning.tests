@@ -53,6 +53,24 @@ test "every amplitude survives a trip through a float" (amplitude: Amplitude) {
   expect amplitude_of(F64(amplitude) / 4_294_967_296.0) == amplitude
 }
 
+fn fraction_of(units: F64) -> F64 { units / 4_294_967_296.0 }
+
+fn next_toward_zero(x: F64) -> F64 { F64.from_bits(x.bits() - 1) }
+
+test "a fraction that's halfway between two amplitudes gets the larger" {
+  // Rounding halves to even would differ for each even one.
+  below = each(0, 1, 2, 1 << 31, 0xffff_fffe, 0xffff_ffff)
+  halfway = fraction_of(F64(below) + 0.5)
+  expect amplitude_of(halfway) == below + 1
+  expect amplitude_of(next_toward_zero(halfway)) == below
+}
+
+test "the range ends half a unit beyond zero and full" {
+  (limit, nearest) = each((-0.5, 0), (4_294_967_296.5, full_amplitude))
+  expect amplitude_of(fraction_of(limit)) is none
+  expect amplitude_of(next_toward_zero(fraction_of(limit))) == nearest
+}
+
 test "a window's rounding error is accepted" {
   blackman_edge = 0.42 - 0.5 + 0.08
   expect blackman_edge < 0.0 and amplitude_of(blackman_edge) == 0
