@@ -44,11 +44,11 @@ An amplitude is a whole number of 2^-32ths, from 0 to `full_amplitude`, which is
 - `setting` and `fill_pattern` give the same settings, and both follow the three formulas above.
 - Raising an element's amplitude never turns it off or changes its dither.
 - `fill_pattern` fails exactly when the table above says, with the error that it names, and then leaves the buffer as it was.
+- `amplitude_of` rounds and refuses exactly as the table says, and never panics. So 0.0 gives zero, 1.0 gives full amplitude, and a larger fraction never gets a smaller amplitude.
 - `fill_pattern` and `setting` always finish, never panic, and never allocate or free memory. The last is checked on this package's own native build, and not again in your program or for JavaScript.
 
 ## What's only tested
 - That the built program's vector instructions do what the proved source says. That's tested on a sample from a run of all 2^32 element numbers.
 - That real hashes behave like random ones: the share of live elements follows the amplitude, dither steps are even, and another key, array or beam gives an unrelated pattern.
-- `amplitude_of`.
 
 An amplitude or a number of phase bits that's out of range panics where your code makes it. For a number from outside, use `Amplitude.of(n)` or `PhaseBits.of(n)`, which return none instead.

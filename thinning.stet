@@ -20,10 +20,40 @@ pub type Setting = rule.Setting
 // This is 2^32, and not 0xffff_ffff.
 pub const full_amplitude: Amplitude = rule.full_amplitude
 
-// Returns the amplitude nearest to a fraction from 0 to 1, or none if that's out of range or the
-// fraction is NaN. It rounds first, because a window's formula can miss 0 or 1 by a rounding error.
+// Returns the amplitude nearest to a fraction from 0 to 1, or the larger of two that are equally
+// near. A window's formula can miss 0 or 1 by a rounding error, so a fraction that's less than
+// 2^-33 out of range is accepted. Returns none for any other, or for NaN.
 pub fn amplitude_of(fraction: F64) -> Amplitude? {
-  (fraction * F64(full_amplitude)).round().to_int(0, full_amplitude)
+  // The fraction in units of 2^-33. Multiplying by a power of two doesn't round.
+  spec half_units = fraction * 8_589_934_592.0
+
+  claim (result is not none) == (-1.0 < half_units < 8_589_934_593.0)
+  claim if result is some(amplitude) {
+    F64(2 * amplitude - 1) <= half_units < F64(2 * amplitude + 1)
+  }
+
+  // A valid taper is never refused, and its ends stay always off and always on.
+  claim if 0.0 <= fraction <= 1.0 { result is not none }
+  claim if fraction == 0.0 { result == 0 }
+  claim if fraction == 1.0 { result == full_amplitude }
+  claim never panics
+
+  // This rounds in whole numbers, because the prover doesn't know which way `round` takes a half.
+  halves = try (fraction * 8_589_934_592.0).to_int(0, 2 * full_amplitude)
+  (halves + 1) / 2
+}
+
+// Rounding never turns a taper's slope around.
+pub proof fn amplitudes_keep_their_order(lower: F64, higher: F64) {
+  require lower <= higher
+  claim if amplitude_of(lower) is some(low) and amplitude_of(higher) is some(high) { low <= high }
+
+  prove lower * 8_589_934_592.0 <= higher * 8_589_934_592.0
+
+  if amplitude_of(lower) is some(low) and amplitude_of(higher) is some(high) {
+    prove F64(2 * low - 1) < F64(2 * high + 1)
+    prove 2 * low - 1 < 2 * high + 1
+  }
 }
 
 // What a controller knows about one array. It never changes, so tasks can share it.

@@ -49,11 +49,11 @@ test "a fraction becomes the nearest amplitude" {
   expect amplitude_of(0.2) == 858_993_459  // From 858,993,459.2.
 }
 
-test "every amplitude survives a trip through a float" (amplitude: Amplitude) {
-  expect amplitude_of(F64(amplitude) / 4_294_967_296.0) == amplitude
-}
-
 fn fraction_of(units: F64) -> F64 { units / 4_294_967_296.0 }
+
+test "every amplitude survives a trip through a float" (amplitude: Amplitude) {
+  expect amplitude_of(fraction_of(F64(amplitude))) == amplitude
+}
 
 fn next_toward_zero(x: F64) -> F64 { F64.from_bits(x.bits() - 1) }
 
@@ -69,6 +69,14 @@ test "the range ends half a unit beyond zero and full" {
   (limit, nearest) = each((-0.5, 0), (4_294_967_296.5, full_amplitude))
   expect amplitude_of(fraction_of(limit)) is none
   expect amplitude_of(next_toward_zero(fraction_of(limit))) == nearest
+}
+
+test "a fraction is rounded as F64.round does it" (any_float: F64, whole: Amplitude) {
+  // A generated float is seldom in range, and almost never near a half.
+  halfway = fraction_of(F64(whole) + 0.5)
+  for fraction in [any_float, halfway, next_toward_zero(halfway), fraction_of(F64(whole) - 0.25)] {
+    expect amplitude_of(fraction) == (fraction * 4_294_967_296.0).round().to_int(0, 1 << 32)
+  }
 }
 
 test "a window's rounding error is accepted" {
