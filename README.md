@@ -48,7 +48,7 @@ An amplitude is a whole number of 2^-32ths, from 0 to `full_amplitude`, which is
 - `fill_pattern` and `setting` always finish, never panic, and never allocate or free memory. The last is checked on this package's own native build, and not again in your program or for JavaScript.
 
 ## What's only tested
-- That the built program's vector instructions do what the proved source says. That's tested on a sample from a run of all 2^32 element numbers.
+- That the built program's vector instructions do what the proved source says. That's tested on random inputs with AVX-512 and AVX2, where the machine has them, and on a sample from a run of all 2^32 element numbers. The tests also run as Wasm, but on no other kind of processor.
 - That real hashes behave like random ones: the share of live elements follows the amplitude, dither steps are even, and another key, array or beam gives an unrelated pattern.
 
 An amplitude or a number of phase bits that's out of range panics where your code makes it. For a number from outside, use `Amplitude.of(n)` or `PhaseBits.of(n)`, which return none instead.

@@ -1,0 +1,44 @@
+// Fills patterns for many keys, arrays, beams and phase shifters, and compares every setting with
+// the one that `Thinner.setting` gives.
+import random { Rng }
+import thinning { Amplitude, PhaseBits, Setting, Thinner, full_amplitude }
+
+// Each size up to this is tried, which gives several whole groups of lanes with every remainder.
+const max_size = 70
+
+fn main() {
+  var rng = random.new(1)
+  for _ in 0..100 {
+    for phase_bits in 0..=32 {
+      for size in 0..=max_size { compare(edit rng, phase_bits, size) }
+    }
+  }
+}
+
+fn compare(edit rng: Rng, phase_bits: PhaseBits, size: Size) {
+  var key = [u8(0); 16]
+  key[..].copy_from(rng.bytes(16))
+  thinner = Thinner(key, array_id: rng.next(), phase_bits: phase_bits)
+  beam = rng.next()
+  first = number_up_to(edit rng, (1 << 32) - max(size, 1))
+  amplitudes = List.filled_by(size, _ => Amplitude(number_up_to(edit rng, full_amplitude)))
+
+  // This step is all but never right, so it shows up if an element is skipped.
+  var settings = List.filled(size, Setting.on(0xdead_beef))
+  thinner.fill_pattern(beam, amplitudes, edit settings, u32(first))
+
+  for i, amplitude in amplitudes {
+    if settings[i] != thinner.setting(beam, u32(first + i), amplitude) {
+      panic("element {first + i} of array {thinner.array_id} differs for beam {beam}")
+    }
+  }
+}
+
+// Half of these are at an end of the range.
+fn number_up_to(edit rng: Rng, limit: Int) -> Int {
+  match rng.below(4) {
+    0 => 0
+    1 => limit
+    else => rng.below(limit + 1)
+  }
+}

@@ -1,0 +1,12 @@
+#!/bin/sh
+set -e
+
+# Controllers have to agree whatever they run on, but a build only runs the widest vector code that
+# this machine has. Leaving out AVX-512 runs the AVX2 version too.
+stet build bench/mixed_inputs.stet -o tmp/mixed_inputs
+tmp/mixed_inputs
+stet build bench/mixed_inputs.stet --no-avx512 -o tmp/mixed_inputs_avx2
+tmp/mixed_inputs_avx2
+
+# Wasm stands in for another kind of processor.
+stet test --wasm
