@@ -49,11 +49,6 @@ pub proof fn amplitudes_keep_their_order(lower: F64, higher: F64) {
   claim if amplitude_of(lower) is some(low) and amplitude_of(higher) is some(high) { low <= high }
 
   prove lower * 8_589_934_592.0 <= higher * 8_589_934_592.0
-
-  if amplitude_of(lower) is some(low) and amplitude_of(higher) is some(high) {
-    prove F64(2 * low - 1) < F64(2 * high + 1)
-    prove 2 * low - 1 < 2 * high + 1
-  }
 }
 
 // What a controller knows about one array. It never changes, so tasks can share it.

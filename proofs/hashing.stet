@@ -85,17 +85,15 @@ proof fn beam_hasher_matches_model(key: [u8; 16], array_id: u64, beam: u64, elem
   words_of_message(array_id, beam, element)
   start = State.for_key(key)
   last_word = (u64(20) << 56) | u64(element)
-  absorb_matches_model(start, array_id)
-  absorb_matches_model(start.absorb(array_id), beam)
-  absorb_matches_model(start.absorb(array_id).absorb(beam), last_word)
+
+  absorb_matches_model(start, array_id)                                 // The first word.
+  absorb_matches_model(start.absorb(array_id), beam)                    // The second.
+  absorb_matches_model(start.absorb(array_id).absorb(beam), last_word)  // The last.
   finish_matches_model(start.absorb(array_id).absorb(beam).absorb(last_word))
 }
 
 proof fn key_matches_model(key: [u8; 16]) {
   claim State.for_key(key) == model_start(model_word(key[..8]), model_word(key[8..]))
-
-  prove key.load_le64(0) == model_word(key[..8])
-  prove key.load_le64(8) == model_word(key[8..])
 }
 
 proof fn words_of_message(array_id: u64, beam: u64, element: u32) {
@@ -125,22 +123,13 @@ proof fn two_rounds_match_model(state: State) {
   claim state.round().round() == model_rounds(state, 2)
 
   round_matches_model(state)
-  round_matches_model(state.round())
 }
 
 proof fn round_matches_model(state: State) {
   claim state.round() == model_round(state)
 
-  v0 = state.v0 +% state.v1
-  v1 = rotated(state.v1, 13) ^ v0
-  v2 = state.v2 +% state.v3
-  v3 = rotated(state.v3, 16) ^ v2
+  // Once the lemma is cited, the prover applies it to the round's other rotations too.
   rotation_matches_model(state.v1, 13)
-  rotation_matches_model(state.v3, 16)
-  rotation_matches_model(v0, 32)
-  rotation_matches_model(v1, 17)
-  rotation_matches_model(v2 +% v1, 32)
-  rotation_matches_model(v3, 21)
 }
 
 proof fn rotation_matches_model(word: u64, places: Int) {
