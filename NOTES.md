@@ -8,7 +8,7 @@
 1. An element stays on exactly when the top 32 bits of its hash are below its amplitude, so the share of hashes that keep it is exactly its amplitude.
 2. An element of amplitude zero is never on, and one of full amplitude is never off.
 3. A phase shifter is never given a step that doesn't fit its bits.
-4. Controllers with the same key and inputs get the same pattern, on any processor, whatever they computed before, and however they divide up the array.
+4. Controllers with the same key and inputs get the same pattern, on any processor, whatever they computed before, whichever of `setting` and `fill_pattern` they call, and however they divide up the array.
 5. A beam switch never touches the heap, crashes or hangs.
 
 ## Other rules

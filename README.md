@@ -47,8 +47,13 @@ An amplitude is a whole number of 2^-32ths, from 0 to `full_amplitude`, which is
 - `amplitude_of` rounds and refuses exactly as the table says, and never panics. So 0.0 gives zero, 1.0 gives full amplitude, and a larger fraction never gets a smaller amplitude.
 - `fill_pattern` and `setting` always finish, never panic, and never allocate or free memory. The last is checked on this package's own native build, and not again in your program or for JavaScript.
 
+The proofs are about the source, and take the claims of Stet's standard library as given. In them, "SipHash-2-4" means that library's specification of it.
+
 ## What's only tested
+- That this specification is the SipHash that others implement. It's tested on its authors' reference vector and on answers from OpenSSL.
 - That the built program's vector instructions do what the proved source says. That's tested on random inputs with AVX-512 and AVX2, where the machine has them, and on a sample from a run of all 2^32 element numbers. The tests also run as Wasm, but on no other kind of processor.
 - That real hashes behave like random ones: the share of live elements follows the amplitude, dither steps are even, and another key, array or beam gives an unrelated pattern.
+- The wording of the errors, and that `first_element` is 0 if you leave it out.
 
+## What's checked at run time
 An amplitude or a number of phase bits that's out of range panics where your code makes it. For a number from outside, use `Amplitude.of(n)` or `PhaseBits.of(n)`, which return none instead.
