@@ -44,8 +44,9 @@ An amplitude is a whole number of 2^-32ths, from 0 to `full_amplitude`, which is
 - `setting` and `fill_pattern` give the same settings, and both follow the three formulas above.
 - Raising an element's amplitude never turns it off or changes its dither.
 - `fill_pattern` fails exactly when the table above says, with the error that it names, and then leaves the buffer as it was.
-- `amplitude_of` rounds and refuses exactly as the table says, and never panics. So 0.0 gives zero, 1.0 gives full amplitude, and a larger fraction never gets a smaller amplitude.
-- `fill_pattern` and `setting` always finish, never panic, and never allocate or free memory. The last is checked on this package's own native build, and not again in your program or for JavaScript.
+- `amplitude_of` rounds and refuses exactly as the table says. So 0.0 gives zero, 1.0 gives full amplitude, and a larger fraction never gets a smaller amplitude.
+- All four calls accept every input that's described above, always finish, and never panic (proved.stet).
+- `fill_pattern` and `setting` never allocate or free memory. That's checked on this package's own native build, and never for JavaScript. To have it checked in your program too, put `claim never allocates` and `claim never frees` on the function that calls them.
 
 The proofs are about the source, and take the claims of Stet's standard library as given. In them, "SipHash-2-4" means that library's specification of it.
 
