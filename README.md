@@ -41,7 +41,7 @@ An amplitude is a whole number of 2^-32ths, from 0 to `full_amplitude`, which is
 - An element stays on exactly when the top 32 bits of its hash are below its amplitude, so the share of all 2^64 hashes that keep it is exactly its amplitude.
 - Amplitude zero is never on, full amplitude is never off, and a dither step always fits the phase shifter's bits.
 - An element's setting depends only on the key, array, beam, element number, amplitude and phase bits, and not on what the buffer held or how the array is divided among calls of `fill_pattern`.
-- `setting` and `fill_pattern` give the same settings, and both follow the three formulas above.
+- `setting` and `fill_pattern` give the same settings, and both follow the three formulas above. If you leave out `first_element`, the pattern starts at element 0.
 - Raising an element's amplitude never turns it off or changes its dither.
 - `fill_pattern` fails exactly when the table above says, with the error that it names, and then leaves the buffer as it was.
 - `amplitude_of` rounds and refuses exactly as the table says. So 0.0 gives zero, 1.0 gives full amplitude, and a larger fraction never gets a smaller amplitude.
@@ -54,7 +54,7 @@ The proofs are about the source, and take the claims of Stet's standard library 
 - That this specification is the SipHash that others implement. It's tested on its authors' reference vector and on answers from OpenSSL.
 - That the built program's vector instructions do what the proved source says. That's tested on random inputs with AVX-512 and AVX2, where the machine has them, and on a sample from a run of all 2^32 element numbers. The tests also run as Wasm, but on no other kind of processor.
 - That real hashes behave like random ones: the share of live elements follows the amplitude, dither steps are even, and another key, array or beam gives an unrelated pattern.
-- The wording of the errors, and that `first_element` is 0 if you leave it out.
+- The wording of the errors.
 
 ## What's checked at run time
 An amplitude or a number of phase bits that's out of range panics where your code makes it. For a number from outside, use `Amplitude.of(n)` or `PhaseBits.of(n)`, which return none instead.

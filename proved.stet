@@ -38,3 +38,13 @@ pub fn fill_part(
 
   thinner.fill_pattern(beam, amplitudes, edit settings, first_element)
 }
+
+// A caller that doesn't name a first element gets the pattern from element 0.
+pub fn fill_whole(thinner: Thinner, beam: u64, amplitudes: [Amplitude], edit settings: [Setting]) {
+  claim succeeds == (settings.size == amplitudes.size and amplitudes.size <= 1 << 32)
+  claim if succeeds {
+    every i in 0..amplitudes.size { settings[i] == thinner.setting(beam, u32(i), amplitudes[i]) }
+  }
+
+  thinner.fill_pattern(beam, amplitudes, edit settings)
+}
