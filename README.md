@@ -52,7 +52,7 @@ The proofs are about the source, and take the claims of Stet's standard library 
 
 ## What's only tested
 - That this specification is the SipHash that others implement. It's tested on its authors' reference vector and on answers from OpenSSL.
-- That the built program's vector instructions do what the proved source says. That's tested on random inputs with AVX-512 and AVX2, where the machine has them, and on a sample from a run of all 2^32 element numbers. The tests also run as Wasm, but on no other kind of processor.
+- That the built program's vector instructions do what the proved source says. That's tested on random inputs with AVX-512 and AVX2, where the machine has them, on a million elements in one call, and on a sample from a run of all 2^32 element numbers. The tests also run optimized and as Wasm. None runs the version for an x86 processor without AVX2, or a build for ARM or JavaScript.
 - That real hashes behave like random ones: the share of live elements follows the amplitude, dither steps are even, and another key, array or beam gives an unrelated pattern.
 - The wording of the errors.
 

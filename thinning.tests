@@ -105,6 +105,22 @@ test "a pattern is the one that another implementation gave" {
   expect pattern(Thinner(key, 7, 6), 42, [half; 12]) == known_pattern
 }
 
+// A search of beam 42's element numbers found these hashes, and OpenSSL confirmed them.
+test "the lowest and highest hashes have the right threshold, in every lane" {
+  (element, top_half, step) =
+    each((1_467_113_627, 0, 0xafed_d4b0), (1_592_377_238, 0xffff_ffff, 0xac3c_756f))
+  thinner = Thinner(key, 7, 32)
+
+  // The last place is the remainder after a whole group of lanes.
+  for place in 0..=lanes {
+    first = u32(element - place)
+    at_hash = List.filled(lanes + 1, Amplitude(top_half))
+    above_hash = List.filled(lanes + 1, Amplitude(top_half + 1))
+    expect pattern(thinner, 42, at_hash, first)[place] == :off
+    expect pattern(thinner, 42, above_hash, first)[place] == :on(u32(step))
+  }
+}
+
 test "controllers that divide up an array agree with one that drives it all" (
   thinner: Thinner,
   beam: u64,

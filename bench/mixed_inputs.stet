@@ -13,6 +13,9 @@ fn main() {
       for size in 0..=max_size { compare(edit rng, phase_bits, size) }
     }
   }
+
+  // README.md's largest array, in one call and with a remainder.
+  compare(edit rng, 6, 1_000_003)
 }
 
 fn compare(edit rng: Rng, phase_bits: PhaseBits, size: Size) {

@@ -8,5 +8,9 @@ tmp/mixed_inputs
 stet build bench/mixed_inputs.stet --no-avx512 -o tmp/mixed_inputs_avx2
 tmp/mixed_inputs_avx2
 
+# Those compare a build with itself, and all but never put an amplitude at its element's threshold.
+# The tests do, and have OpenSSL's answers.
+stet test --optimized
+
 # Wasm stands in for another kind of processor.
 stet test --wasm
