@@ -30,6 +30,8 @@ fn main() {
 
 An amplitude is a whole number of 2^-32ths, from 0 to `full_amplitude`, which is **2^32 and not `0xffff_ffff`**. If your controllers' math libraries differ, work out the taper once and give them all the same whole numbers.
 
+A dither step is drawn evenly from 0 to 2^phase_bits - 1, and turning it into a phase is your job. Scale it down first, since adding it straight to the shifter's phase word would leave no main beam.
+
 `stet build demo/main.stet -o tmp/demo && tmp/demo` draws a thinned round array. bench/main.stet times a beam switch: on one Xeon core, 4,096 elements take 14 µs with AVX-512 or 24 µs with AVX2, and a million take 3.7 ms with AVX-512.
 
 ## The pattern, for other implementations
@@ -45,7 +47,7 @@ An amplitude is a whole number of 2^-32ths, from 0 to `full_amplitude`, which is
 - Raising an element's amplitude never turns it off or changes its dither.
 - `fill_pattern` fails exactly when the table above says, with the error that it names, and then leaves the buffer as it was.
 - `amplitude_of` rounds and refuses exactly as the table says. So 0.0 gives zero, 1.0 gives full amplitude, and a larger fraction never gets a smaller amplitude.
-- All four calls accept every input that's described above, always finish, and never panic (proved.stet).
+- For any arguments that their types allow, all four calls finish and don't panic (proved.stet).
 - `fill_pattern` and `setting` never allocate or free memory. That's checked on this package's own native build, and never for JavaScript. To have it checked in your program too, put `claim never allocates` and `claim never frees` on the function that calls them.
 
 The proofs are about the source, and take the claims of Stet's standard library as given. In them, "SipHash-2-4" means that library's specification of it.
