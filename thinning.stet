@@ -6,6 +6,7 @@ pub module
 must not panic
 
 import ./hashing { BeamHasher }
+import ./phases
 import ./rule
 
 // A taper amplitude in units of 2^-32, from 0 to `full_amplitude` inclusive.
@@ -49,6 +50,19 @@ pub proof fn amplitudes_keep_their_order(lower: F64, higher: F64) {
   claim if amplitude_of(lower) is some(low) and amplitude_of(higher) is some(high) { low <= high }
 
   prove lower * 8_589_934_592.0 <= higher * 8_589_934_592.0
+}
+
+// A phase in units of 2^-32 of a turn, which is any u32.
+pub type Phase = phases.Phase
+
+// Returns the phase nearest to a number of turns, or the larger of two that are equally near, and
+// then drops whole turns. Returns none for NaN or an infinity.
+pub fn phase_of(turns: F64) -> Phase? {
+  claim result == phases.phase_of(turns)
+  claim never allocates
+  claim never frees
+
+  phases.phase_of(turns)
 }
 
 // What a controller knows about one array. It never changes, so tasks can share it.

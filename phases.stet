@@ -1,0 +1,43 @@
+// Phases as whole numbers, so that every controller adds them up alike, and how to get them from
+// floats.
+
+// A phase in units of 2^-32 of a turn.
+pub type Phase = u32
+
+// Every float this large is a whole number.
+const two_to_the_52 = 4_503_599_627_370_496.0
+
+pub fn phase_of(turns: F64) -> Phase? {
+  // What's left after the whole turns, in units of 2^-33.
+  spec half_units = (turns - turns.trunc()) * 8_589_934_592.0
+
+  claim (result is not none) == turns.is_finite()
+  claim if turns.abs() < two_to_the_52 {
+    every units in -(1 << 32)..=1 << 32 {
+      if F64(2 * units - 1) <= half_units < F64(2 * units + 1) { result == u32.wrap(units) }
+    }
+  }
+
+  claim if turns.is_finite() and turns.abs() >= two_to_the_52 { result == 0 }
+
+  if not turns.is_finite() { return none }
+  if turns.abs() >= two_to_the_52 { return 0 }
+
+  // Subtracting `trunc` is exact, but subtracting `floor` would round a small negative number.
+  u32.wrap(try nearest_units(turns - turns.trunc()))
+}
+
+// Rounds a fraction from -1 to 1 to a number of 2^-32ths, and a tie to the larger.
+fn nearest_units(fraction: F64) -> Int? {
+  claim if -1.0 <= fraction <= 1.0 { result is not none }
+  claim if result is some(units) {
+    F64(2 * units - 1) <= fraction * 8_589_934_592.0 < F64(2 * units + 1)
+  }
+
+  half_units = fraction * 8_589_934_592.0
+
+  // This rounds down in whole numbers, because the prover doesn't know that `floor` is exact.
+  truncated = try half_units.to_int(-(1 << 33), 1 << 33)
+  halves = truncated - Int(F64(truncated) > half_units)
+  (halves + 1).floor_div(2)
+}
