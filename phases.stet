@@ -41,3 +41,14 @@ fn nearest_units(fraction: F64) -> Int? {
   halves = truncated - Int(F64(truncated) > half_units)
   (halves + 1).floor_div(2)
 }
+
+// A beam's phase per unit of distance along each axis.
+pub data Slopes { x: Phase = 0, y: Phase = 0, z: Phase = 0 }
+
+pub fn slope_of(cosine: F64, wavelength: F64) -> Phase? {
+  if not -1.0 <= cosine <= 1.0 { return none }
+  if not (wavelength.is_finite() and wavelength > 0.0) { return none }
+
+  // This refuses a quotient that isn't finite.
+  phase_of(-cosine / wavelength)
+}

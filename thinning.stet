@@ -65,6 +65,36 @@ pub fn phase_of(turns: F64) -> Phase? {
   phases.phase_of(turns)
 }
 
+// A beam's aim: `x`, `y` and `z` are its phase per unit of distance along each axis.
+pub type Slopes = phases.Slopes
+
+// Returns the slopes that aim a beam along three direction cosines, which needn't have length 1.
+// The wavelength is in the positions' unit. Returns none if a cosine isn't from -1 to 1, if the
+// wavelength isn't finite and above zero, or if a cosine divided by the wavelength isn't finite.
+pub fn slopes_of(cosine_x: F64, cosine_y: F64, cosine_z: F64, wavelength: F64) -> Slopes? {
+  claim (result is not none)
+    == (wavelength.is_finite()
+      and wavelength > 0.0
+      and every cosine in [cosine_x, cosine_y, cosine_z] {
+        -1.0 <= cosine <= 1.0 and (-cosine / wavelength).is_finite()
+      })
+
+  claim if result is some(slopes) {
+    phase_of(-cosine_x / wavelength) == slopes.x
+      and phase_of(-cosine_y / wavelength) == slopes.y
+      and phase_of(-cosine_z / wavelength) == slopes.z
+  }
+
+  claim never allocates
+  claim never frees
+
+  Slopes {
+    x: try phases.slope_of(cosine_x, wavelength),
+    y: try phases.slope_of(cosine_y, wavelength),
+    z: try phases.slope_of(cosine_z, wavelength),
+  }
+}
+
 // What a controller knows about one array. It never changes, so tasks can share it.
 pub type Thinner { key: [u8; 16], pub readonly array_id: u64, pub readonly phase_bits: PhaseBits }
 
