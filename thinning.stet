@@ -1,5 +1,5 @@
-// Thins an antenna or sonar array: decides which elements stay on, and which phase dither each one
-// gets, from a keyed hash of array, beam and element.
+// Thins and steers an antenna or sonar array: decides which elements stay on, and which shifter
+// code or dither step each one gets, from a keyed hash of array, beam and element.
 
 pub module
 
@@ -8,6 +8,7 @@ must not panic
 import ./hashing { BeamHasher }
 import ./phases
 import ./rule
+import ./steering
 
 // A taper amplitude in units of 2^-32, from 0 to `full_amplitude` inclusive.
 pub type Amplitude = rule.Amplitude
@@ -233,4 +234,51 @@ spec fn fast_setting(
   require 0 <= element < 1 << 32
 
   rule.decide(hasher.hash(u32(element)), amplitude, phase_bits)
+}
+
+// An element's `x`, `y` and `z`, in a unit of your choice.
+pub type Position = steering.Position
+
+// How an ideal phase becomes a code: `:dithered` by the element's hash, or to the `:nearest`.
+pub type Rounding = steering.Rounding
+
+// What a phase shifter is sent, which is below 2^phase_bits. `u32(code)` gives its number.
+pub type Code = steering.Code
+
+// Either `:off`, or `:on(code)`.
+pub type Drive = steering.Drive
+
+// Returns one element's drive for a beam. It's on exactly when its `setting` is.
+pub fn Thinner.steer_element(
+  self,
+  beam: u64,
+  slopes: Slopes,
+  element: u32,
+  amplitude: Amplitude,
+  position: Position,
+  calibration: Phase,
+  rounding: Rounding = :dithered,
+) -> Drive uses nothing {
+  spec hash = hashing.published_hash(@key, @array_id, beam, element)
+
+  claim result == steering.decide(
+    hash,
+    amplitude,
+    @phase_bits,
+    steering.ideal_phase(slopes, position, calibration),
+    rounding,
+  )
+  claim (result is :on(_)) == (@setting(beam, element, amplitude) is :on(_))
+  claim never allocates
+  claim never frees
+  claim never panics
+  claim terminates
+
+  steering.decide(
+    hashing.element_hash(@key, @array_id, beam, element),
+    amplitude,
+    @phase_bits,
+    steering.ideal_phase(slopes, position, calibration),
+    rounding,
+  )
 }

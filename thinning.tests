@@ -263,3 +263,46 @@ test "a tiny wavelength is refused only if a quotient overflows" {
   expect slopes_of(0.0, 0.0, 0.0, 5e-324) == Slopes {}
   expect slopes_of(1.0, 0.0, 0.0, 1e-300) == Slopes {}
 }
+
+// Steers an element of array 7's beam 42 whose ideal phase is just its calibration.
+fn drive_at(phase_bits: PhaseBits, element: u32, calibration: Phase, rounding: Rounding) -> Drive {
+  Thinner(key, 7, phase_bits)
+    .steer_element(42, Slopes {}, element, full_amplitude, Position {}, calibration, rounding)
+}
+
+const line_slopes = Slopes { x: 0xe800_0000 }
+const full = full_amplitude
+const line_taper: List<Amplitude> = [0, half, full, full, half, full, full, full]
+const line_dithered: List<Drive> = [:off, :off, :on(6), :on(6), :on(5), :on(4), :on(4), :on(3)]
+const line_nearest: List<Drive> = [:off, :off, :on(7), :on(6), :on(5), :on(4), :on(4), :on(3)]
+
+test "a line's elements get their codes one at a time, dithered by default" {
+  thinner = Thinner(key, 7, 3)
+  for i, amplitude in line_taper {
+    position = Position { x: i32(i) }
+    expect thinner.steer_element(42, line_slopes, u32(i), amplitude, position, 0)
+      == line_dithered[i]
+    expect thinner.steer_element(42, line_slopes, u32(i), amplitude, position, 0, :nearest)
+      == line_nearest[i]
+  }
+}
+
+test "dither goes up only when the hash's bottom half is below the remainder" {
+  // The bottom half of element 6's hash is 0x434c_9a84.
+  expect drive_at(2, 6, 0xd0d3_26a1, :dithered) == :on(3)
+  expect drive_at(2, 6, 0xd0d3_26a2, :dithered) == :on(0)
+}
+
+test "nearest goes up from halfway, and from the top code to 0" {
+  expect drive_at(3, 2, 0xefff_ffff, :nearest) == :on(7)
+  expect drive_at(3, 2, 0xf000_0000, :nearest) == :on(0)
+}
+
+test "the farthest positions and steepest slopes give an exact phase" {
+  (phase_bits, code) = each((32, 0x4000_0013), (0, 0))
+  slopes = Slopes { x: 0xffff_ffff, y: 0xffff_fffd, z: 0x4000_0000 }
+  position = Position { x: -(1 << 31), y: (1 << 31) - 1, z: -3 }
+  expect Thinner(key, 7, phase_bits)
+      .steer_element(42, slopes, 3, full, position, 0x10, each(Rounding.all))
+    == :on(Code(code))
+}
