@@ -282,3 +282,152 @@ pub fn Thinner.steer_element(
     rounding,
   )
 }
+
+// These are PatternError's cases, in words that cover a steered switch's four lists.
+pub type SteeringError = sizes_differ | too_many_elements
+
+SteeringError is Shown {
+  fn text(self) -> Text {
+    match self {
+      :sizes_differ =>
+        "steering needs exactly one position, calibration and drive for each amplitude"
+      :too_many_elements => "{PatternError.too_many_elements}"
+    }
+  }
+}
+
+// Overwrites `drives` with each element's drive for a beam. A controller that drives only part of
+// the array passes that part's lists, and the number of its first element.
+pub fn Thinner.steer(
+  self,
+  beam: u64,
+  slopes: Slopes,
+  amplitudes: [Amplitude],
+  positions: [Position],
+  calibrations: [Phase],
+  edit drives: [Drive],
+  first_element: u32 = 0,
+  rounding: Rounding = :dithered,
+) fails SteeringError uses nothing {
+  spec sizes_match = amplitudes.size == positions.size == calibrations.size == drives.size
+
+  claim succeeds == (sizes_match and first_element + amplitudes.size <= 1 << 32)
+  claim (fails :sizes_differ) == not sizes_match
+  claim (fails :too_many_elements) == (sizes_match and first_element + amplitudes.size > 1 << 32)
+  claim if fails { drives == old drives }
+  claim if succeeds {
+    every i in 0..amplitudes.size {
+      drives[i] == @steer_element(
+        beam,
+        slopes,
+        u32(first_element + i),
+        amplitudes[i],
+        positions[i],
+        calibrations[i],
+        rounding,
+      )
+    }
+  }
+
+  claim never allocates
+  claim never frees
+  claim never panics
+  claim terminates
+
+  size = amplitudes.size
+  if positions.size != size or calibrations.size != size or drives.size != size {
+    fail :sizes_differ
+  }
+
+  if Int(first_element) + size > 1 << 32 { fail :too_many_elements }
+
+  switch = Switch {
+    hasher: BeamHasher(@key, @array_id, beam),
+    phase_bits: @phase_bits,
+    slopes,
+    rounding,
+  }
+
+  fill_drives(switch, first_element, amplitudes, positions, calibrations, edit drives)
+
+  prove every i in 0..amplitudes.size {
+    drives[i] == @steer_element(
+      beam,
+      slopes,
+      u32(first_element + i),
+      amplitudes[i],
+      positions[i],
+      calibrations[i],
+      rounding,
+    )
+  } by {
+    hashing.beam_hasher_is_published(@key, @array_id, beam, u32(first_element + i))
+  }
+}
+
+// What all the elements share in one steered switch.
+type Switch { hasher: BeamHasher, phase_bits: PhaseBits, slopes: Slopes, rounding: Rounding }
+
+inline fn Switch.drive(
+  self,
+  hash: u64,
+  amplitude: Amplitude,
+  position: Position,
+  calibration: Phase,
+) -> Drive {
+  ideal = steering.ideal_phase(@slopes, position, calibration)
+  steering.decide(hash, amplitude, @phase_bits, ideal, @rounding)
+}
+
+simd fn fill_drives(
+  switch: Switch,
+  first_element: u32,
+  amplitudes: [Amplitude],
+  positions: [Position],
+  calibrations: [Phase],
+  edit drives: [Drive],
+) {
+  require amplitudes.size == positions.size == calibrations.size == drives.size
+  require Int(first_element) + amplitudes.size <= 1 << 32
+  claim every i in 0..amplitudes.size {
+    drives[i] == fast_drive(switch, first_element + i, amplitudes[i], positions[i], calibrations[i])
+  }
+
+  var at: Size = 0
+  while at + lanes <= amplitudes.size {
+    invariant every i in 0..at {
+      drives[i]
+        == fast_drive(switch, first_element + i, amplitudes[i], positions[i], calibrations[i])
+    }
+
+    var hashes = [u64(0); lanes]
+    for k in 0..lanes {
+      hashes[k] = switch.hasher.hash(u32(Int(first_element) + at + k))
+    }
+
+    for k in 0..lanes {
+      i = at + k
+      drives[i] = switch.drive(hashes[k], amplitudes[i], positions[i], calibrations[i])
+    }
+
+    at += lanes
+  }
+
+  for i in at..amplitudes.size {
+    hash = switch.hasher.hash(u32(Int(first_element) + i))
+    drives[i] = switch.drive(hash, amplitudes[i], positions[i], calibrations[i])
+  }
+}
+
+// An element's drive depends on nothing else, such as its lane or its place in the buffer.
+spec fn fast_drive(
+  switch: Switch,
+  element: Int,
+  amplitude: Amplitude,
+  position: Position,
+  calibration: Phase,
+) -> Drive {
+  require 0 <= element < 1 << 32
+
+  switch.drive(switch.hasher.hash(u32(element)), amplitude, position, calibration)
+}

@@ -306,3 +306,147 @@ test "the farthest positions and steepest slopes give an exact phase" {
       .steer_element(42, slopes, 3, full, position, 0x10, each(Rounding.all))
     == :on(Code(code))
 }
+
+data Element { amplitude: Amplitude, position: Position, calibration: Phase }
+
+// No test here expects this code, so it shows up if an element is skipped.
+const unset = Drive.on(0xdead_beef)
+
+fn steered(
+  thinner: Thinner,
+  beam: u64,
+  slopes: Slopes,
+  elements: [Element],
+  first_element: u32,
+  rounding: Rounding,
+) -> List<Drive> {
+  amplitudes = elements.map(element => element.amplitude)
+  positions = elements.map(element => element.position)
+  calibrations = elements.map(element => element.calibration)
+  var drives = List.filled(elements.size, unset)
+  thinner.steer(
+    beam,
+    slopes,
+    amplitudes,
+    positions,
+    calibrations,
+    edit drives,
+    first_element,
+    rounding,
+  )
+  drives
+}
+
+test "a line gets its codes whole or in part, dithered by default" {
+  thinner = Thinner(key, 7, 3)
+  positions = List.filled_by(8, i => Position { x: i32(i) })
+  zeros = [Phase(0); 8]
+  var drives = List.filled(8, unset)
+
+  thinner.steer(42, line_slopes, line_taper, positions, zeros, edit drives)
+  expect drives == line_dithered
+  thinner.steer(42, line_slopes, line_taper, positions, zeros, edit drives, rounding: :nearest)
+  expect drives == line_nearest
+
+  var part = List.filled(3, unset)
+  thinner.steer(42, line_slopes, line_taper[5..], positions[5..], zeros[5..], edit part, 5)
+  expect part == [:on(4), :on(4), :on(3)]
+}
+
+// The ticket's words, in numbers wide enough that nothing wraps.
+fn plain_drive(
+  hash: u64,
+  phase_bits: PhaseBits,
+  slopes: Slopes,
+  element: Element,
+  rounding: Rounding,
+) -> Drive {
+  turn = i128(1 << 32)
+  if i128(hash) / turn >= i128(element.amplitude) { return :off }
+
+  sum = i128(element.calibration)
+    + i128(element.position.x) * i128(slopes.x)
+    + i128(element.position.y) * i128(slopes.y)
+    + i128(element.position.z) * i128(slopes.z)
+  code_count = i128(1 << phase_bits)
+  scaled = (sum % turn + turn) % turn * code_count
+  (lower, remainder) = (scaled / turn, scaled % turn)
+
+  goes_up = if rounding is :nearest { 2 * remainder >= turn } else { i128(hash) % turn < remainder }
+  :on(Code(u32(if not goes_up { lower } else if lower == code_count - 1 { 0 } else { lower + 1 })))
+}
+
+// These sizes give up to three whole groups of lanes, with every possible remainder.
+test "each element is steered as a plain version says" (
+  thinner: Thinner,
+  beam: u64,
+  slopes: Slopes,
+  elements: [Element; 32],
+  first: u32,
+  rounding: Rounding,
+) {
+  expected = List.filled_by(min(32, (1 << 32) - Int(first)), i => {
+    hash = hashing.element_hash(thinner.key, thinner.array_id, beam, u32(Int(first) + i))
+    plain_drive(hash, thinner.phase_bits, slopes, elements[i], rounding)
+  })
+
+  for size in 0..=expected.size {
+    expect steered(thinner, beam, slopes, elements[..size], first, rounding) == expected[..size]
+  }
+}
+
+test "the thresholds for staying on and going up are exact, in every lane" {
+  // Element 1,592,377,238's hash is 0xffff_ffff_ac3c_756f.
+  (amplitude, calibration, expected) = each(
+    (0xffff_ffff, 0, Drive.off),
+    (full, 0xd61e_3ab7, Drive.on(1)),
+    (full, 0xd61e_3ab8, Drive.on(0)),
+  )
+  element = Element { amplitude, position: Position {}, calibration: u32(calibration) }
+  elements = List.filled(lanes + 1, element)
+
+  for place in 0..=lanes {
+    first = u32(1_592_377_238 - place)
+    expect steered(Thinner(key, 7, 1), 42, Slopes {}, elements, first, :dithered)[place] == expected
+  }
+}
+
+// Steers from element 2^32 - 2, with lists of the given sizes.
+fn steer_at_the_end(amplitudes: Size, positions: Size, calibrations: Size, edit drives: [Drive]) {
+  Thinner(key, 7, 3).steer(
+    42,
+    Slopes {},
+    List.filled(amplitudes, full),
+    List.filled(positions, Position {}),
+    List.filled(calibrations, Phase(0)),
+    edit drives,
+    0xffff_fffe,
+  )
+}
+
+test "a list of the wrong size is refused before too many elements, and the buffer left alone" {
+  var sizes = [Size(3); 4]
+  sizes[each(0..4)] = each(0, 2, 4)
+  var drives = List.filled(sizes[3], unset)
+  expect steer_at_the_end(sizes[0], sizes[1], sizes[2], edit drives) fails :sizes_differ
+  expect drives == List.filled(sizes[3], unset)
+}
+
+test "too many elements to steer are refused, and the buffer left alone" {
+  var drives = List.filled(3, unset)
+  expect steer_at_the_end(3, 3, 3, edit drives) fails :too_many_elements
+  expect drives == List.filled(3, unset)
+}
+
+test "the last two elements can be steered, and so can none" {
+  size: Size = each(2, 0)
+  var drives = List.filled(size, unset)
+  steer_at_the_end(size, size, size, edit drives)
+  expect drives == List.filled(size, Drive.on(0))
+}
+
+test "each steering error says what was wrong" {
+  expect "{SteeringError.sizes_differ}"
+    == "steering needs exactly one position, calibration and drive for each amplitude"
+  expect "{SteeringError.too_many_elements}" == "an element's number can't be above 4294967295"
+}
