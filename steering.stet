@@ -67,3 +67,105 @@ spec fn published_code(hash: u64, phase_bits: PhaseBits, ideal: Phase, rounding:
 
   ((ideal << phase_bits) / turn + Int(goes_up)) % (1 << phase_bits)
 }
+
+// How far a code is from a phase, the shorter way round, in 2^-32ths of the gap between two codes.
+spec fn distance(code: Code, phase: Phase, phase_bits: PhaseBits) -> Int {
+  one_way = (Int(code) * turn - (phase << phase_bits)).abs()
+  min(one_way, (turn << phase_bits) - one_way)
+}
+
+// What the hardware and the beam rely on, whatever the hash is: a code fits the shifter, and is
+// less than one gap from the ideal phase, or at most half a gap when it's the nearest.
+pub proof fn codes_stay_on_aim(
+  hash: u64,
+  amplitude: Amplitude,
+  phase_bits: PhaseBits,
+  ideal: Phase,
+  rounding: Rounding,
+) {
+  claim if decide(hash, amplitude, phase_bits, ideal, rounding) is :on(code) {
+    Int(code) < 1 << phase_bits
+  }
+
+  claim if decide(hash, amplitude, phase_bits, ideal, rounding) is :on(code) {
+    distance(code, ideal, phase_bits) < turn
+  }
+
+  claim if decide(hash, amplitude, phase_bits, ideal, :nearest) is :on(code) {
+    distance(code, ideal, phase_bits) <= turn / 2
+  }
+}
+
+// Counts the hashes below `end` that dither gives a drive.
+spec fn hashes_giving(
+  drive: Drive,
+  end: Int,
+  amplitude: Amplitude,
+  phase_bits: PhaseBits,
+  ideal: Phase,
+) -> Int {
+  require 0 <= end <= turn * turn
+  decreases end
+
+  if end == 0 { return 0 }
+  hashes_giving(drive, end - 1, amplitude, phase_bits, ideal)
+    + Int(decide(u64(end - 1), amplitude, phase_bits, ideal, :dithered) == drive)
+}
+
+// Of all 2^64 hashes, amplitude * 2^32 keep an element. Exactly remainder / 2^32 of those give the
+// upper code, and the rest give the lower. With 0 bits, the two are the same code.
+pub proof fn dither_is_unbiased(
+  amplitude: Amplitude,
+  phase_bits: PhaseBits,
+  ideal: Phase,
+  lower: Code,
+  upper: Code,
+) {
+  spec remainder = (ideal << phase_bits) % turn
+
+  require phase_bits > 0
+  require Int(lower) == (ideal << phase_bits) / turn,
+    Int(upper) == (Int(lower) + 1) % (1 << phase_bits)
+
+  claim hashes_giving(:on(upper), turn * turn, amplitude, phase_bits, ideal)
+    == amplitude * remainder
+  claim hashes_giving(:on(lower), turn * turn, amplitude, phase_bits, ideal)
+    == amplitude * (turn - remainder)
+
+  count_by_halves(turn, 0, amplitude, phase_bits, ideal, lower, upper)
+}
+
+// The same counts, among the hashes below the one with these top and bottom halves.
+proof fn count_by_halves(
+  top: Int,
+  bottom: Int,
+  amplitude: Amplitude,
+  phase_bits: PhaseBits,
+  ideal: Phase,
+  lower: Code,
+  upper: Code,
+) {
+  spec remainder = (ideal << phase_bits) % turn
+  spec end = top * turn + bottom
+  spec going_up = if top < amplitude {
+    top * remainder + min(bottom, remainder)
+  } else {
+    amplitude * remainder
+  }
+
+  require 0 <= top, 0 <= bottom <= turn, end <= turn * turn
+  require phase_bits > 0
+  require Int(lower) == (ideal << phase_bits) / turn,
+    Int(upper) == (Int(lower) + 1) % (1 << phase_bits)
+  decreases end + top
+
+  claim hashes_giving(:on(upper), end, amplitude, phase_bits, ideal) == going_up
+  claim hashes_giving(:on(lower), end, amplitude, phase_bits, ideal)
+    == min(end, amplitude * turn) - going_up
+
+  if bottom > 0 {
+    count_by_halves(top, bottom - 1, amplitude, phase_bits, ideal, lower, upper)
+  } else if top > 0 {
+    count_by_halves(top - 1, turn, amplitude, phase_bits, ideal, lower, upper)
+  }
+}
