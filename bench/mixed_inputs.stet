@@ -1,7 +1,9 @@
 // Fills patterns for many keys, arrays, beams and phase shifters, and compares every setting with
-// the one that `Thinner.setting` gives.
+// the one that `Thinner.setting` gives. Then does the same for steering.
 import random { Rng }
-import thinning { Amplitude, PhaseBits, Setting, Thinner, full_amplitude }
+import thinning {
+  Amplitude, Drive, PhaseBits, Position, Rounding, Setting, Slopes, Thinner, full_amplitude,
+}
 
 // Each size up to this is tried, which gives several whole groups of lanes with every remainder.
 const max_size = 70
@@ -35,7 +37,62 @@ fn compare(edit rng: Rng, phase_bits: PhaseBits, size: Size) {
       panic("element {first + i} of array {thinner.array_id} differs for beam {beam}")
     }
   }
+
+  compare_steering(edit rng, thinner, beam, first, amplitudes)
 }
+
+fn compare_steering(
+  edit rng: Rng,
+  thinner: Thinner,
+  beam: u64,
+  first: Int,
+  amplitudes: [Amplitude],
+) {
+  slopes = Slopes { x: phase(edit rng), y: phase(edit rng), z: phase(edit rng) }
+  positions = amplitudes.map(_ => Position {
+    x: coordinate(edit rng),
+    y: coordinate(edit rng),
+    z: coordinate(edit rng),
+  })
+
+  calibrations = amplitudes.map(_ => phase(edit rng))
+
+  for rounding in Rounding.all {
+    var drives = List.filled(amplitudes.size, Drive.on(0xdead_beef))
+    thinner.steer(
+      beam,
+      slopes,
+      amplitudes,
+      positions,
+      calibrations,
+      edit drives,
+      u32(first),
+      rounding,
+    )
+
+    for i, amplitude in amplitudes {
+      element = u32(first + i)
+      alone = thinner.steer_element(
+        beam,
+        slopes,
+        element,
+        amplitude,
+        positions[i],
+        calibrations[i],
+        rounding,
+      )
+      if drives[i] != alone {
+        panic(
+          "element {element} of array {thinner.array_id} is steered differently for beam {beam}"
+        )
+      }
+    }
+  }
+}
+
+fn phase(edit rng: Rng) -> u32 { u32(number_up_to(edit rng, 0xffff_ffff)) }
+
+fn coordinate(edit rng: Rng) -> i32 { i32(number_up_to(edit rng, 0xffff_ffff) - (1 << 31)) }
 
 // Half of these are at an end of the range.
 fn number_up_to(edit rng: Rng, limit: Int) -> Int {

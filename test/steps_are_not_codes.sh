@@ -5,7 +5,7 @@ mkdir -p tmp
 # Checks a caller's function that ends with the given line.
 check() {
   cat > tmp/misuse.stet <<END
-import thinning { Code, Drive, Setting, Thinner }
+import thinning { Code, Drive, Setting, Slopes, Thinner }
 
 pub fn send(code: Code) { Console.print("{u32(code)}") }
 
@@ -26,3 +26,7 @@ accepts_and_refuses 'if drives[0] is :on(n) { send(n) }' 'if settings[0] is :on(
 accepts_and_refuses 'send(code)' 'send(code + step)'
 accepts_and_refuses 'drives[0] = :on(code)' 'drives[0] = :on(step)'
 accepts_and_refuses 'drives[0] = drives[1]' 'drives[0] = thinner.setting(42, 0, 1)'
+accepts_and_refuses 'thinner.steer(42, Slopes {}, [], [], [], edit drives)' \
+  'thinner.steer(42, Slopes {}, [], [], [], edit settings)'
+accepts_and_refuses 'thinner.fill_pattern(42, [], edit settings)' \
+  'thinner.fill_pattern(42, [], edit drives)'
