@@ -1,3 +1,5 @@
+import math { tau }
+
 const key: [u8; 16] = [0, 1, 2, 3, 4, 5, 6, 7, 8, 9, 10, 11, 12, 13, 14, 15]
 const half: Amplitude = 1 << 31
 
@@ -449,4 +451,39 @@ test "each steering error says what was wrong" {
   expect "{SteeringError.sizes_differ}"
     == "steering needs exactly one position, calibration and drive for each amplitude"
   expect "{SteeringError.too_many_elements}" == "an element's number can't be above 4294967295"
+}
+
+// The field of a 3-bit line at half-wavelength spacing, in a direction, in dB against a perfect
+// beam from the same live elements. This comes from the physics, so it would show a slope's wrong
+// sign.
+fn level_toward(cosine: F64, drives: [Drive]) -> F64 {
+  var real = 0.0, imaginary = 0.0
+  for x, drive in drives {
+    :on(code) = drive else continue
+    angle = tau * (F64(u32(code)) / 8.0 + F64(x) * cosine / 2.0)
+    real += angle.cos()
+    imaginary += angle.sin()
+  }
+
+  20.0 * (real.hypot(imaginary) / F64(drives.count(drive => drive is :on(_)))).log10()
+}
+
+test "on a Hamming line, dither keeps the beam and lowers the rounding lobe" {
+  elements = List.filled_by(1024, x => Element {
+    amplitude: amplitude_of(0.54 - 0.46 * (tau * F64(x) / 1023.0).cos()) else panic("out of range"),
+    position: Position { x: i32(x) },
+    calibration: 0,
+  })
+
+  slopes = slopes_of(0.1875, 0.0, 0.0, 2.0) else panic("refused")
+  dithered = steered(Thinner(key, 7, 3), 42, slopes, elements, 0, :dithered)
+  nearest = steered(Thinner(key, 7, 3), 42, slopes, elements, 0, :nearest)
+
+  // The main lobe is within 0.004 of the aim.
+  elsewhere = List
+    .filled_by(1024, i => F64(i) / 512.0 - 1.0)
+    .filter(cosine => (cosine - 0.1875).abs() > 0.005)
+  expect level_toward(0.1875, dithered) > -0.5
+  expect elsewhere.all(cosine => level_toward(cosine, dithered) < -20.0)
+  expect elsewhere.any(cosine => level_toward(cosine, nearest) > -17.0)
 }
