@@ -1,54 +1,99 @@
 # thinning
-Decides which elements of an antenna or sonar array stay on, and which phase dither each one gets, from a keyed hash of array, beam and element. The density of live elements follows your taper, and any controller with the same key can recompute the same pattern at every beam switch, with no stored patterns.
+Steers and thins an antenna or sonar array of any shape. At each beam switch it decides which elements stay on, and gives each of those the code for its phase shifter, from a keyed hash of array, beam and element. The density of live elements follows your taper, dithered rounding spreads out quantization lobes without biasing the aim, and any controller with the same key can recompute the same codes, with no stored patterns.
 
-## Using it
+## Steering a beam
 Add the package with `stet add PATH/TO/THIS/FOLDER arrays/thinning`.
 
 ```stet
-import arrays/thinning { Setting, Thinner }
+import arrays/thinning { Drive, Phase, Position, Thinner }
 
 fn main() {
   // Set these up once. Give your controllers 16 random bytes in place of this sample key.
   key: [u8; 16] = [0, 1, 2, 3, 4, 5, 6, 7, 8, 9, 10, 11, 12, 13, 14, 15]
-  thinner = Thinner(key, array_id: 7, phase_bits: 6)
-  taper = [0.0, 0.5, 1.0, 1.0, 0.5, 0.0]
+  thinner = Thinner(key, array_id: 7, phase_bits: 3)
+  taper = [0.0, 0.5, 1.0, 1.0, 0.5, 1.0, 1.0, 1.0]
   amplitudes = taper.map(fraction => thinning.amplitude_of(fraction) else panic("not from 0 to 1"))
-  var settings = List.filled(amplitudes.size, Setting.off)
+  positions = List.filled_by(taper.size, i => Position { x: i32(i), y: 0, z: 0 })
+  calibrations = List.filled(taper.size, Phase(0))
+  var drives = List.filled(taper.size, Drive.off)
 
   // Do this at each beam switch.
-  thinner.fill_pattern(beam: 42, amplitudes: amplitudes, settings: edit settings)
-  Console.print("{settings}")  // [off, off, on(46), on(14), on(17), off]
+  beam: u64 = 42
+  slopes = thinning.slopes_of(0.1875, 0.0, 0.0, wavelength: 2.0) else panic("not a valid aim")
+  thinner.steer(beam, slopes, amplitudes, positions, calibrations, edit drives)
+  Console.print("{drives}")  // [off, off, on(6), on(6), on(5), on(4), on(4), on(3)]
 }
 ```
 
 | Call | What it does |
 |-|-|
 | `Thinner(key, array_id, phase_bits)` | Describes an array whose phase shifters have 0 to 32 bits. |
-| `fill_pattern(beam, amplitudes, edit settings, first_element = 0)` | Sets each element to `:off` or `:on(step)`. A controller that drives part of an array passes the number of that part's first element. It fails with `:sizes_differ` if the two lists differ in size, and otherwise with `:too_many_elements` if an element's number wouldn't fit in 32 bits. |
-| `setting(beam, element, amplitude)` | Returns one element's setting. |
+| `steer(beam, slopes, amplitudes, positions, calibrations, edit drives, first_element = 0, rounding = :dithered)` | Sets each element to `:off` or `:on(code)`. The other rounding is `:nearest`. A controller that drives part of an array passes the number of that part's first element. It fails with a `SteeringError`: `:sizes_differ` if any of the four lists differ in size, and otherwise `:too_many_elements` if an element's number wouldn't fit in 32 bits. |
+| `steer_element(beam, slopes, element, amplitude, position, calibration, rounding = :dithered)` | Returns one element's drive. |
+| `slopes_of(cosine_x, cosine_y, cosine_z, wavelength)` | Returns the slopes for three direction cosines, which needn't have length 1, and a wavelength in the positions' unit. It returns none if a cosine isn't from -1 to 1, if the wavelength isn't finite and above zero, or if a cosine divided by the wavelength isn't finite. You can also write `Slopes { x, y, z }` yourself. |
+| `phase_of(turns)` | Rounds a float to the nearest phase, or to the larger of two that are equally near, and then drops whole turns. It returns none only for NaN and the infinities. |
 | `amplitude_of(fraction)` | Rounds a float to the nearest amplitude, or to the larger of two that are equally near. It returns none for NaN, or for a float that's 2^-33 or more outside 0 to 1. |
 
-An amplitude is a whole number of 2^-32ths, from 0 to `full_amplitude`, which is **2^32 and not `0xffff_ffff`**. If your controllers' math libraries differ, work out the taper once and give them all the same whole numbers.
+- A phase is a whole number of 2^-32ths of a turn. An element's calibration is a phase, and a slope is the phase per unit along one axis.
+- A position is three `i32`s, in a unit of your choice. A slope can be rounded by 2^-33 of a turn per unit, so it can move the phase of an element 2^24 units from the origin by 0.7°. Put the origin near the array, and choose a unit no finer than you need.
+- An amplitude is a whole number of 2^-32ths, from 0 to `full_amplitude`, which is **2^32 and not `0xffff_ffff`**.
+- A `Code` is already dithered, so send `u32(code)` to the shifter as it is. Have your driver take a `Code`, and it can't be given a dither step by mistake.
 
-A dither step is drawn evenly from 0 to 2^phase_bits - 1, and turning it into a phase is your job. Scale it down first, since adding it straight to the shifter's phase word would leave no main beam.
+If your controllers' math libraries differ, work out the taper and the cosines once, and give them all the same numbers.
 
-`stet build demo/main.stet -o tmp/demo && tmp/demo` draws a thinned round array. bench/main.stet times a beam switch: on one Xeon core, 4,096 elements take 14 µs with AVX-512 or 24 µs with AVX2, and a million take 3.7 ms with AVX-512.
+## Thinning without steering
+These calls keep the same elements on, but give each a dither step in place of a code.
 
-## The pattern, for other implementations
-    hash = SipHash-2-4(key, array_id ‖ beam ‖ element)   8, 8 and 4 bytes, each little-endian
-    on   = (hash >> 32) < amplitude
-    step = hash mod 2^phase_bits
+| Call | What it does |
+|-|-|
+| `fill_pattern(beam, amplitudes, edit settings, first_element = 0)` | Sets each element to `:off` or `:on(step)`. It fails with a `PatternError`: `:sizes_differ` if the two lists differ in size, and otherwise `:too_many_elements` if an element's number wouldn't fit in 32 bits. |
+| `setting(beam, element, amplitude)` | Returns one element's setting. |
+
+A dither step is drawn evenly from 0 to 2^phase_bits - 1. Don't send it to a shifter or add it to a code, which would leave no main beam.
+
+`stet build demo/main.stet -o tmp/demo && tmp/demo` draws a thinned round array.
+
+## The time that a switch takes
+bench/main.stet measured these on one Xeon core. Both roundings take the same time.
+
+| Elements | `steer`, AVX-512 | `steer`, AVX2 | `fill_pattern`, AVX-512 | `fill_pattern`, AVX2 |
+|-|-|-|-|-|
+| 4,096 | 22 µs | 32 µs | 13 µs | 23 µs |
+| 1,000,000 | 5.4 ms | 7.8 ms | 3.3 ms | 5.7 ms |
+
+## The formulas, for other implementations
+    hash      = SipHash-2-4(key, array_id ‖ beam ‖ element)   8, 8 and 4 bytes, each little-endian
+    on        = (hash >> 32) < amplitude
+
+    phase_of  = floor(turns × 2^32 + 1/2) mod 2^32
+    slope     = phase_of(-cosine / wavelength)                divided as 64-bit floats
+
+    ideal     = (calibration + x × slope_x + y × slope_y + z × slope_z) mod 2^32
+    lower     = (ideal × 2^phase_bits) >> 32
+    remainder = (ideal × 2^phase_bits) mod 2^32
+    up        = (hash mod 2^32) < remainder                   if dithered
+    up        = remainder ≥ 2^31                              if nearest
+    code      = (lower + 1 if up, else lower) mod 2^phase_bits
+
+    step      = hash mod 2^phase_bits
+
+Apart from that one division, the arithmetic is exact, and `mod` is never negative. Working out `phase_of` as it's written in floats would round the sum, or overflow.
 
 ## What's proved
+- `steer` and `steer_element` give the same drives, and both follow the formulas for `hash` and `on`, and from `ideal` to `code`. So a drive doesn't depend on what the buffer held, or on how the array is divided among calls. If you leave out `steer`'s last two arguments, it dithers from element 0.
+- A steered element is on exactly when `setting` says that it is.
+- A code always fits the shifter's bits, and is one of the two on either side of the ideal phase. The nearest code is at most half their gap away.
+- Among the hashes that keep an element, whatever its amplitude, the share that dither takes up a code is exactly the remainder over 2^32. With 0 bits, every code is 0.
+- `slopes_of` and `phase_of` refuse exactly what the table says, and each slope is `phase_of` its quotient. `phase_of` rounds what's left after the whole turns as the table says. That taking those away in floats loses nothing is only tested.
 - An element stays on exactly when the top 32 bits of its hash are below its amplitude, so the share of all 2^64 hashes that keep it is exactly its amplitude.
 - Amplitude zero is never on, full amplitude is never off, and a dither step always fits the phase shifter's bits.
 - An element's setting depends only on the key, array, beam, element number, amplitude and phase bits, and not on what the buffer held or how the array is divided among calls of `fill_pattern`.
-- `setting` and `fill_pattern` give the same settings, and both follow the three formulas above. If you leave out `first_element`, the pattern starts at element 0.
+- `setting` and `fill_pattern` give the same settings, and both follow the formulas for `hash`, `on` and `step`. If you leave out `first_element`, the pattern starts at element 0.
 - Raising an element's amplitude never turns it off or changes its dither.
-- `fill_pattern` fails exactly when the table above says, with the error that it names, and then leaves the buffer as it was.
+- `steer` and `fill_pattern` fail exactly when the tables above say, with the errors that they name, and then leave the buffer as it was.
 - `amplitude_of` rounds and refuses exactly as the table says. So 0.0 gives zero, 1.0 gives full amplitude, and a larger fraction never gets a smaller amplitude.
-- For any arguments that their types allow, all four calls finish and don't panic (proved.stet).
-- `fill_pattern` and `setting` never allocate or free memory. That's checked on this package's own native build, and never for JavaScript. To have it checked in your program too, put `claim never allocates` and `claim never frees` on the function that calls them.
+- For any arguments that their types allow, all eight calls finish and don't panic (proved.stet).
+- `steer`, `steer_element`, `slopes_of`, `phase_of`, `fill_pattern` and `setting` never allocate or free memory. That's checked on this package's own native build, and never for JavaScript. To have it checked in your program too, put `claim never allocates` and `claim never frees` on the function that calls them.
 
 The proofs are about the source, and take the claims of Stet's standard library as given. In them, "SipHash-2-4" means that library's specification of it.
 
@@ -56,7 +101,11 @@ The proofs are about the source, and take the claims of Stet's standard library 
 - That this specification is the SipHash that others implement. It's tested on its authors' reference vector and on answers from OpenSSL.
 - That the built program's vector instructions do what the proved source says. That's tested on random inputs with AVX-512 and AVX2, where the machine has them, on a million elements in one call, and on a sample from a run of all 2^32 element numbers. The tests also run optimized and as Wasm. None runs the version for an x86 processor without AVX2, or a build for ARM or JavaScript.
 - That real hashes behave like random ones: the share of live elements follows the amplitude, dither steps are even, and another key, array or beam gives an unrelated pattern.
-- The wording of the errors.
+- That `phase_of` is exact for floats of every size. It's compared with a version that works from the float's bits.
+- That the codes form a beam. On one 1,024-element Hamming line with 3-bit shifters, dither costs under 0.5 dB toward the aim, and its lobes are lower than the nearest codes' worst.
+- That `steer_element` dithers unless you say otherwise.
+- That the compiler refuses a dither step, or a buffer of them, where codes are wanted.
+- The wording of the errors, and the example above.
 
 ## What's checked at run time
 An amplitude or a number of phase bits that's out of range panics where your code makes it. For a number from outside, use `Amplitude.of(n)` or `PhaseBits.of(n)`, which return none instead.
