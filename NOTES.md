@@ -1,14 +1,18 @@
 # Notes
 
+## Open questions
+- **Should a floor raise an element of amplitude zero?** The floor's ticket raises any element "whose amplitude is below the floor", but SPEC.md says that amplitude zero is never kept (rule 2). The ticket doesn't mention that rule, and none of its cases has a zero. So zero stays off at every floor: a caller may use it for an element that's broken or absent, as demo/ does outside its rim. The cost is that a taper that ends at exactly zero, such as a Hann window, keeps those ends off unless the caller gives them an amplitude of 1 (2^-32). Raising zero too would mean changing `rule.raise`, and giving up rule 2 when there's a floor.
+
 ## Rules that must always hold
-1. An element stays on exactly when the top 32 bits of its hash are below its amplitude, so the share of hashes that keep it is exactly its amplitude.
-2. An element of amplitude zero is never on, and one of full amplitude is never off.
+1. An element stays on exactly when the top 32 bits of its hash are below its raised amplitude, so the share of hashes that keep it is exactly that. Its raised amplitude is the larger of its own and the switch's floor, except that zero stays zero.
+2. An element of amplitude zero is never on, and one of full amplitude is never off, whatever the floor.
 3. A phase shifter is never given a step or a code that doesn't fit its bits.
-4. Controllers with the same key and inputs get the same pattern and the same codes, on any processor, whatever they computed before, whether they ask for one element or many, and however they divide up the array. So the hashed bytes are fixed.
+4. Controllers with the same key and inputs, including the floor, get the same pattern and the same codes, on any processor, whatever they computed before, whether they ask for one element or many, and however they divide up the array. So the hashed bytes are fixed.
 5. A beam switch, steered or not, never touches the heap, crashes or hangs.
-6. Dither never biases the aim. A code is always one of the two on either side of the ideal phase. Among the hashes that keep an element, whatever its amplitude, the share that go up is exactly the remainder over 2^32.
+6. Dither never biases the aim. A code is always one of the two on either side of the ideal phase. Among the hashes that keep an element, whatever its amplitude and the floor, the share that go up is exactly the remainder over 2^32.
 7. Steering never changes which elements are on.
 8. A dither step can't be passed by mistake where a code is wanted.
+9. Raising the floor never turns an element off, and never changes the step or the code of one that was already on.
 
 ## Other rules
 - Each beam draws its own pattern, so an element may be on for one beam and off for the next.
