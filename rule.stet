@@ -13,6 +13,14 @@ pub type PhaseBits = Int where 0 <= it <= 32
 // An element is off, or on with a dither step.
 pub type Setting = off | on(u32)
 
+// The amplitude that decides an element in a switch with this floor. Zero isn't raised, because
+// callers rely on it to keep an element off, such as one that's broken or absent.
+pub inline fn raise(amplitude: Amplitude, floor: Amplitude) -> Amplitude {
+  claim if amplitude == 0 or amplitude >= floor { result == amplitude } else { result == floor }
+
+  if amplitude == 0 { 0 } else { max(amplitude, floor) }
+}
+
 pub inline fn decide(hash: u64, amplitude: Amplitude, phase_bits: PhaseBits) -> Setting {
   claim (result is :on(_)) == (hash / 0x1_0000_0000 < amplitude)
   claim if result is :on(step) { step == hash % (1 << phase_bits) }

@@ -105,19 +105,26 @@ pub fn Thinner.new(key: [u8; 16], array_id: u64, phase_bits: PhaseBits) -> Thinn
   Thinner { key, array_id, phase_bits }
 }
 
-// Returns one element's setting for a beam.
-pub fn Thinner.setting(self, beam: u64, element: u32, amplitude: Amplitude) -> Setting
-    uses nothing {
+// Returns one element's setting for a beam. An amplitude below `floor` is raised to it, unless it's
+// zero, which is always off.
+pub fn Thinner.setting(
+  self,
+  beam: u64,
+  element: u32,
+  amplitude: Amplitude,
+  floor: Amplitude = 0,
+) -> Setting uses nothing {
   spec hash = hashing.published_hash(@key, @array_id, beam, element)
 
-  claim result == rule.decide(hash, amplitude, @phase_bits)
+  claim result == rule.decide(hash, rule.raise(amplitude, floor), @phase_bits)
   claim rule.is_safe(result, amplitude, @phase_bits)
   claim never allocates
   claim never frees
   claim never panics
   claim terminates
 
-  rule.decide(hashing.element_hash(@key, @array_id, beam, element), amplitude, @phase_bits)
+  raised = rule.raise(amplitude, floor)
+  rule.decide(hashing.element_hash(@key, @array_id, beam, element), raised, @phase_bits)
 }
 
 // Raising an element's amplitude never turns it off, or changes its dither.
@@ -248,7 +255,7 @@ pub type Code = steering.Code
 // Either `:off`, or `:on(code)`.
 pub type Drive = steering.Drive
 
-// Returns one element's drive for a beam. It's on exactly when its `setting` is.
+// Returns one element's drive for a beam. It's on exactly when its `setting` is, at the same floor.
 pub fn Thinner.steer_element(
   self,
   beam: u64,
@@ -258,17 +265,18 @@ pub fn Thinner.steer_element(
   position: Position,
   calibration: Phase,
   rounding: Rounding = :dithered,
+  floor: Amplitude = 0,
 ) -> Drive uses nothing {
   spec hash = hashing.published_hash(@key, @array_id, beam, element)
 
   claim result == steering.decide(
     hash,
-    amplitude,
+    rule.raise(amplitude, floor),
     @phase_bits,
     steering.ideal_phase(slopes, position, calibration),
     rounding,
   )
-  claim (result is :on(_)) == (@setting(beam, element, amplitude) is :on(_))
+  claim (result is :on(_)) == (@setting(beam, element, amplitude, floor) is :on(_))
   claim never allocates
   claim never frees
   claim never panics
@@ -276,7 +284,7 @@ pub fn Thinner.steer_element(
 
   steering.decide(
     hashing.element_hash(@key, @array_id, beam, element),
-    amplitude,
+    rule.raise(amplitude, floor),
     @phase_bits,
     steering.ideal_phase(slopes, position, calibration),
     rounding,

@@ -487,3 +487,102 @@ test "on a Hamming line, dither keeps the beam and lowers the rounding lobe" {
   expect elsewhere.all(cosine => level_toward(cosine, dithered) < -20.0)
   expect elsewhere.any(cosine => level_toward(cosine, nearest) > -17.0)
 }
+
+// The rest test the floor.
+
+const eighth: Amplitude = 1 << 29
+
+const thin_taper: List<Amplitude> = [
+  eighth,
+  half,
+  full,
+  6 * eighth,
+  eighth,
+  eighth,
+  eighth,
+  2 * eighth,
+]
+
+// What the line of `thin_taper` gets at a floor.
+data FloorCase {
+  floor: Amplitude,
+  steps: List<Setting>,
+  dithered: List<Drive>,
+  nearest: List<Drive>,
+}
+
+const no_floor = FloorCase {
+  floor: 0,
+  steps: [:off, :off, :on(6), :on(6), :on(1), :off, :off, :on(5)],
+  dithered: [:off, :off, :on(6), :on(6), :on(5), :off, :off, :on(3)],
+  nearest: [:off, :off, :on(7), :on(6), :on(5), :off, :off, :on(3)],
+}
+
+const low_floor = FloorCase {
+  floor: 3 << 28,
+  steps: [:off, :off, :on(6), :on(6), :on(1), :on(3), :off, :on(5)],
+  dithered: [:off, :off, :on(6), :on(6), :on(5), :on(4), :off, :on(3)],
+  nearest: [:off, :off, :on(7), :on(6), :on(5), :on(4), :off, :on(3)],
+}
+
+const high_floor = FloorCase {
+  floor: 5 * eighth,
+  steps: [:on(7), :on(7), :on(6), :on(6), :on(1), :on(3), :on(4), :on(5)],
+  dithered: [:on(0), :on(7), :on(6), :on(6), :on(5), :on(4), :on(4), :on(3)],
+  nearest: [:on(0), :on(7), :on(7), :on(6), :on(5), :on(4), :on(4), :on(3)],
+}
+
+const floor_cases: List<FloorCase> = [
+  no_floor,
+  low_floor,
+  high_floor,
+  FloorCase { ..high_floor, floor: full },
+]
+
+test "a floor fills in a line's elements one at a time" {
+  thinner = Thinner(key, 7, 3)
+  line = each(floor_cases)
+  for i, amplitude in thin_taper {
+    position = Position { x: i32(i) }
+    expect thinner.setting(42, u32(i), amplitude, line.floor) == line.steps[i]
+    expect thinner.steer_element(42, line_slopes, u32(i), amplitude, position, 0, floor: line.floor)
+      == line.dithered[i]
+    expect thinner.steer_element(
+      42,
+      line_slopes,
+      u32(i),
+      amplitude,
+      position,
+      0,
+      :nearest,
+      line.floor,
+    ) == line.nearest[i]
+  }
+}
+
+test "an element has no floor unless it's given one" {
+  thinner = Thinner(key, 7, 3)
+  for i, amplitude in thin_taper {
+    expect thinner.setting(42, u32(i), amplitude) == no_floor.steps[i]
+    expect thinner.steer_element(42, line_slopes, u32(i), amplitude, Position { x: i32(i) }, 0)
+      == no_floor.dithered[i]
+  }
+}
+
+test "a raised element stays on just below the floor, and not at it" {
+  // The top half of element 6's hash is 0x333e_0307.
+  thinner = Thinner(key, 7, 3)
+  expect thinner.setting(42, 6, eighth, floor: 0x333e_0307) == :off
+  expect thinner.setting(42, 6, eighth, floor: 0x333e_0308) == :on(4)
+}
+
+test "no floor turns on amplitude zero, though it raises the least amplitude above that" {
+  // The top half of this element's hash is 0, so any other amplitude keeps it.
+  lowest: u32 = 1_467_113_627
+  thinner = Thinner(key, 7, 3)
+  floor: Amplitude = each(1, half, full)
+  expect thinner.setting(42, lowest, 0, floor) == :off
+  expect thinner.steer_element(42, Slopes {}, lowest, 0, Position {}, 0, each(Rounding.all), floor)
+    == :off
+  expect thinner.setting(42, 6, 1, floor: half) == :on(4)
+}
