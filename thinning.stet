@@ -153,13 +153,14 @@ PatternError is Shown {
 }
 
 // Overwrites `settings` with a beam's pattern. A controller that drives only part of the array
-// passes that part's amplitudes, and the number of its first element.
+// passes that part's amplitudes, and the number of its first element. `floor` is as in `setting`.
 pub fn Thinner.fill_pattern(
   self,
   beam: u64,
   amplitudes: [Amplitude],
   edit settings: [Setting],
   first_element: u32 = 0,
+  floor: Amplitude = 0,
 ) fails PatternError uses nothing {
   claim succeeds
     == (settings.size == amplitudes.size and first_element + amplitudes.size <= 1 << 32)
@@ -169,7 +170,7 @@ pub fn Thinner.fill_pattern(
   claim if fails { settings == old settings }
   claim if succeeds {
     every i in 0..amplitudes.size {
-      settings[i] == @setting(beam, u32(first_element + i), amplitudes[i])
+      settings[i] == @setting(beam, u32(first_element + i), amplitudes[i], floor)
     }
   }
 
@@ -186,10 +187,10 @@ pub fn Thinner.fill_pattern(
   if Int(first_element) + amplitudes.size > 1 << 32 { fail :too_many_elements }
 
   hasher = BeamHasher(@key, @array_id, beam)
-  fill_settings(hasher, @phase_bits, first_element, amplitudes, edit settings)
+  fill_settings(hasher, @phase_bits, floor, first_element, amplitudes, edit settings)
 
   prove every i in 0..amplitudes.size {
-    settings[i] == @setting(beam, u32(first_element + i), amplitudes[i])
+    settings[i] == @setting(beam, u32(first_element + i), amplitudes[i], floor)
   } by {
     hashing.beam_hasher_is_published(@key, @array_id, beam, u32(first_element + i))
   }
@@ -201,33 +202,43 @@ const lanes = 8
 simd fn fill_settings(
   hasher: BeamHasher,
   phase_bits: PhaseBits,
+  floor: Amplitude,
   first_element: u32,
   amplitudes: [Amplitude],
   edit settings: [Setting],
 ) {
   require settings.size == amplitudes.size, Int(first_element) + amplitudes.size <= 1 << 32
   claim every i in 0..amplitudes.size {
-    settings[i] == fast_setting(hasher, phase_bits, first_element + i, amplitudes[i])
+    settings[i] == fast_setting(hasher, phase_bits, floor, first_element + i, amplitudes[i])
   }
 
   var at: Size = 0
   while at + lanes <= amplitudes.size {
     invariant every i in 0..at {
-      settings[i] == fast_setting(hasher, phase_bits, first_element + i, amplitudes[i])
+      settings[i] == fast_setting(hasher, phase_bits, floor, first_element + i, amplitudes[i])
     }
 
     // Hashing has a loop of its own, because one that stores a Setting isn't vectorized.
     var hashes = [u64(0); lanes]
     for k in 0..lanes { hashes[k] = hasher.hash(u32(Int(first_element) + at + k)) }
-    for k in 0..lanes {
-      settings[at + k] = rule.decide(hashes[k], amplitudes[at + k], phase_bits)
+
+    // A floor of zero raises nothing, and skipping it saves up to a fifth of a switch's time.
+    if floor == 0 {
+      for k in 0..lanes {
+        settings[at + k] = rule.decide(hashes[k], amplitudes[at + k], phase_bits)
+      }
+    } else {
+      for k in 0..lanes {
+        settings[at + k] = rule.decide(hashes[k], rule.raise(amplitudes[at + k], floor), phase_bits)
+      }
     }
 
     at += lanes
   }
 
   for i in at..amplitudes.size {
-    settings[i] = rule.decide(hasher.hash(u32(Int(first_element) + i)), amplitudes[i], phase_bits)
+    hash = hasher.hash(u32(Int(first_element) + i))
+    settings[i] = rule.decide(hash, rule.raise(amplitudes[i], floor), phase_bits)
   }
 }
 
@@ -235,12 +246,13 @@ simd fn fill_settings(
 spec fn fast_setting(
   hasher: BeamHasher,
   phase_bits: PhaseBits,
+  floor: Amplitude,
   element: Int,
   amplitude: Amplitude,
 ) -> Setting {
   require 0 <= element < 1 << 32
 
-  rule.decide(hasher.hash(u32(element)), amplitude, phase_bits)
+  rule.decide(hasher.hash(u32(element)), rule.raise(amplitude, floor), phase_bits)
 }
 
 // An element's `x`, `y` and `z`, in a unit of your choice.
@@ -305,7 +317,8 @@ SteeringError is Shown {
 }
 
 // Overwrites `drives` with each element's drive for a beam. A controller that drives only part of
-// the array passes that part's lists, and the number of its first element.
+// the array passes that part's lists, and the number of its first element. `floor` is as in
+// `setting`.
 pub fn Thinner.steer(
   self,
   beam: u64,
@@ -316,6 +329,7 @@ pub fn Thinner.steer(
   edit drives: [Drive],
   first_element: u32 = 0,
   rounding: Rounding = :dithered,
+  floor: Amplitude = 0,
 ) fails SteeringError uses nothing {
   spec sizes_match = amplitudes.size == positions.size == calibrations.size == drives.size
 
@@ -333,6 +347,7 @@ pub fn Thinner.steer(
         positions[i],
         calibrations[i],
         rounding,
+        floor,
       )
     }
   }
@@ -354,6 +369,7 @@ pub fn Thinner.steer(
     phase_bits: @phase_bits,
     slopes,
     rounding,
+    floor,
   }
 
   fill_drives(switch, first_element, amplitudes, positions, calibrations, edit drives)
@@ -367,6 +383,7 @@ pub fn Thinner.steer(
       positions[i],
       calibrations[i],
       rounding,
+      floor,
     )
   } by {
     hashing.beam_hasher_is_published(@key, @array_id, beam, u32(first_element + i))
@@ -374,17 +391,23 @@ pub fn Thinner.steer(
 }
 
 // What all the elements share in one steered switch.
-type Switch { hasher: BeamHasher, phase_bits: PhaseBits, slopes: Slopes, rounding: Rounding }
+type Switch {
+  hasher: BeamHasher,
+  phase_bits: PhaseBits,
+  slopes: Slopes,
+  rounding: Rounding,
+  floor: Amplitude,
+}
 
 inline fn Switch.drive(
   self,
   hash: u64,
-  amplitude: Amplitude,
+  raised: Amplitude,
   position: Position,
   calibration: Phase,
 ) -> Drive {
   ideal = steering.ideal_phase(@slopes, position, calibration)
-  steering.decide(hash, amplitude, @phase_bits, ideal, @rounding)
+  steering.decide(hash, raised, @phase_bits, ideal, @rounding)
 }
 
 simd fn fill_drives(
@@ -413,9 +436,18 @@ simd fn fill_drives(
       hashes[k] = switch.hasher.hash(u32(Int(first_element) + at + k))
     }
 
-    for k in 0..lanes {
-      i = at + k
-      drives[i] = switch.drive(hashes[k], amplitudes[i], positions[i], calibrations[i])
+    // As in `fill_settings`, a switch with no floor doesn't pay for one.
+    if switch.floor == 0 {
+      for k in 0..lanes {
+        i = at + k
+        drives[i] = switch.drive(hashes[k], amplitudes[i], positions[i], calibrations[i])
+      }
+    } else {
+      for k in 0..lanes {
+        i = at + k
+        raised = rule.raise(amplitudes[i], switch.floor)
+        drives[i] = switch.drive(hashes[k], raised, positions[i], calibrations[i])
+      }
     }
 
     at += lanes
@@ -423,7 +455,8 @@ simd fn fill_drives(
 
   for i in at..amplitudes.size {
     hash = switch.hasher.hash(u32(Int(first_element) + i))
-    drives[i] = switch.drive(hash, amplitudes[i], positions[i], calibrations[i])
+    raised = rule.raise(amplitudes[i], switch.floor)
+    drives[i] = switch.drive(hash, raised, positions[i], calibrations[i])
   }
 }
 
@@ -437,5 +470,6 @@ spec fn fast_drive(
 ) -> Drive {
   require 0 <= element < 1 << 32
 
-  switch.drive(switch.hasher.hash(u32(element)), amplitude, position, calibration)
+  raised = rule.raise(amplitude, switch.floor)
+  switch.drive(switch.hasher.hash(u32(element)), raised, position, calibration)
 }

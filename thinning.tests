@@ -96,10 +96,11 @@ fn pattern(
   beam: u64,
   amplitudes: [Amplitude],
   first_element: u32 = 0,
+  floor: Amplitude = 0,
 ) -> List<Setting> {
   // No test here expects this step, so it shows up if an element is skipped.
   var settings = List.filled(amplitudes.size, Setting.on(0xdead_beef))
-  thinner.fill_pattern(beam, amplitudes, edit settings, first_element)
+  thinner.fill_pattern(beam, amplitudes, edit settings, first_element, floor)
   settings
 }
 
@@ -128,9 +129,13 @@ test "controllers that divide up an array agree with one that drives it all" (
   beam: u64,
   left: List<Amplitude>,
   right: List<Amplitude>,
+  any_floor: Amplitude,
 ) {
-  expect pattern(thinner, beam, left) + pattern(thinner, beam, right, u32(left.size))
-    == pattern(thinner, beam, left + right)
+  for floor in [0, any_floor] {
+    expect pattern(thinner, beam, left, 0, floor)
+        + pattern(thinner, beam, right, u32(left.size), floor)
+      == pattern(thinner, beam, left + right, 0, floor)
+  }
 }
 
 // These sizes give up to three whole groups of lanes, with every possible remainder.
@@ -139,10 +144,14 @@ test "a pattern has each element's own setting" (
   beam: u64,
   first: u32,
   taper: [Amplitude; 32],
+  any_floor: Amplitude,
 ) {
-  for size in 0..min(32, (1 << 32) - Int(first) + 1) {
-    expected = List.filled_by(size, i => thinner.setting(beam, u32(Int(first) + i), taper[i]))
-    expect pattern(thinner, beam, taper[..size], first) == expected
+  for floor in [0, any_floor] {
+    for size in 0..min(32, (1 << 32) - Int(first) + 1) {
+      expected =
+        List.filled_by(size, i => thinner.setting(beam, u32(Int(first) + i), taper[i], floor))
+      expect pattern(thinner, beam, taper[..size], first, floor) == expected
+    }
   }
 }
 
@@ -321,6 +330,7 @@ fn steered(
   elements: [Element],
   first_element: u32,
   rounding: Rounding,
+  floor: Amplitude = 0,
 ) -> List<Drive> {
   amplitudes = elements.map(element => element.amplitude)
   positions = elements.map(element => element.position)
@@ -335,6 +345,7 @@ fn steered(
     edit drives,
     first_element,
     rounding,
+    floor,
   )
   drives
 }
@@ -355,16 +366,18 @@ test "a line gets its codes whole or in part, dithered by default" {
   expect part == [:on(4), :on(4), :on(3)]
 }
 
-// The ticket's words, in numbers wide enough that nothing wraps.
+// README.md's words, in numbers wide enough that nothing wraps.
 fn plain_drive(
   hash: u64,
   phase_bits: PhaseBits,
   slopes: Slopes,
   element: Element,
   rounding: Rounding,
+  floor: Amplitude,
 ) -> Drive {
   turn = i128(1 << 32)
-  if i128(hash) / turn >= i128(element.amplitude) { return :off }
+  threshold = if 0 < element.amplitude < floor { floor } else { element.amplitude }
+  if i128(hash) / turn >= i128(threshold) { return :off }
 
   sum = i128(element.calibration)
     + i128(element.position.x) * i128(slopes.x)
@@ -386,14 +399,18 @@ test "each element is steered as a plain version says" (
   elements: [Element; 32],
   first: u32,
   rounding: Rounding,
+  any_floor: Amplitude,
 ) {
-  expected = List.filled_by(min(32, (1 << 32) - Int(first)), i => {
-    hash = hashing.element_hash(thinner.key, thinner.array_id, beam, u32(Int(first) + i))
-    plain_drive(hash, thinner.phase_bits, slopes, elements[i], rounding)
-  })
+  for floor in [0, any_floor] {
+    expected = List.filled_by(min(32, (1 << 32) - Int(first)), i => {
+      hash = hashing.element_hash(thinner.key, thinner.array_id, beam, u32(Int(first) + i))
+      plain_drive(hash, thinner.phase_bits, slopes, elements[i], rounding, floor)
+    })
 
-  for size in 0..=expected.size {
-    expect steered(thinner, beam, slopes, elements[..size], first, rounding) == expected[..size]
+    for size in 0..=expected.size {
+      expect steered(thinner, beam, slopes, elements[..size], first, rounding, floor)
+        == expected[..size]
+    }
   }
 }
 
@@ -585,4 +602,85 @@ test "no floor turns on amplitude zero, though it raises the least amplitude abo
   expect thinner.steer_element(42, Slopes {}, lowest, 0, Position {}, 0, each(Rounding.all), floor)
     == :off
   expect thinner.setting(42, 6, 1, floor: half) == :on(4)
+}
+
+fn line_of(taper: [Amplitude]) -> List<Element> {
+  List.filled_by(taper.size, x => Element {
+    amplitude: taper[x],
+    position: Position { x: i32(x) },
+    calibration: 0,
+  })
+}
+
+test "a floor fills in a line, whole or in part" {
+  thinner = Thinner(key, 7, 3)
+  line = each(floor_cases)
+  first: u32 = each(0, 5)
+  elements = line_of(thin_taper)
+  expect pattern(thinner, 42, thin_taper[first..], first, line.floor) == line.steps[first..]
+  expect steered(thinner, 42, line_slopes, elements[first..], first, :dithered, line.floor)
+    == line.dithered[first..]
+  expect steered(thinner, 42, line_slopes, elements[first..], first, :nearest, line.floor)
+    == line.nearest[first..]
+}
+
+test "a switch has no floor unless it's given one, even after one that had" {
+  thinner = Thinner(key, 7, 3)
+  var settings = List.filled(8, Setting.off)
+  thinner.fill_pattern(42, thin_taper, edit settings, floor: full)
+  thinner.fill_pattern(42, thin_taper, edit settings)
+  expect settings == no_floor.steps
+
+  positions = List.filled_by(8, i => Position { x: i32(i) })
+  zeros = [Phase(0); 8]
+  var drives = List.filled(8, unset)
+  thinner.steer(42, line_slopes, thin_taper, positions, zeros, edit drives, floor: full)
+  thinner.steer(42, line_slopes, thin_taper, positions, zeros, edit drives)
+  expect drives == no_floor.dithered
+}
+
+test "with a floor, a buffer of the wrong size is still refused, and left alone" {
+  thinner = Thinner(key, 7, 3)
+  var settings = List.filled(7, Setting.on(1))
+  expect thinner.fill_pattern(42, thin_taper, edit settings, floor: 5 * eighth) fails :sizes_differ
+  expect settings == List.filled(7, Setting.on(1))
+
+  positions = List.filled_by(8, i => Position { x: i32(i) })
+  var drives = List.filled(7, unset)
+  expect thinner.steer(
+    42,
+    line_slopes,
+    thin_taper,
+    positions,
+    [Phase(0); 8],
+    edit drives,
+    floor: 5 * eighth,
+  ) fails :sizes_differ
+  expect drives == List.filled(7, unset)
+}
+
+test "the floor's threshold is exact, and amplitude zero stays off, in every lane" {
+  // The top halves of these elements' hashes are 0xffff_ffff and 0.
+  (element, amplitude, floor, is_on) = each(
+    (1_592_377_238, 1, 0xffff_ffff, false),
+    (1_592_377_238, 1, 1 << 32, true),
+    (1_592_377_238, 1 << 32, 1, true),
+    (1_467_113_627, 0, 1 << 32, false),
+  )
+  thinner = Thinner(key, 7, 3)
+  taper = List.filled(lanes + 1, Amplitude(amplitude))
+
+  for place in 0..=lanes {
+    first = u32(element - place)
+    settings = pattern(thinner, 42, taper, first, floor)
+    drives = steered(thinner, 42, line_slopes, line_of(taper), first, :dithered, floor)
+    expect (settings[place] is :on(_)) == is_on
+    expect (drives[place] is :on(_)) == is_on
+  }
+}
+
+test "the share of live elements follows the larger of the amplitude and the floor" {
+  (amplitude, floor) = each((eighth, half), (half, eighth))
+  settings = pattern(Thinner(key, 7, 6), 42, List.filled(trials, amplitude), floor: floor)
+  expect is_plausible(live_count(settings), trials, 0.5)
 }
