@@ -18,12 +18,18 @@ pub fn convert(fraction: F64) -> Amplitude? {
   thinning.amplitude_of(fraction)
 }
 
-pub fn set_element(thinner: Thinner, beam: u64, element: u32, amplitude: Int) -> Setting {
-  require 0 <= amplitude <= 1 << 32
+pub fn set_element(
+  thinner: Thinner,
+  beam: u64,
+  element: u32,
+  amplitude: Int,
+  floor: Int,
+) -> Setting {
+  require 0 <= amplitude <= 1 << 32, 0 <= floor <= 1 << 32
   claim never panics
   claim terminates
 
-  thinner.setting(beam, element, amplitude)
+  thinner.setting(beam, element, amplitude, floor)
 }
 
 pub fn fill_part(
@@ -32,18 +38,23 @@ pub fn fill_part(
   amplitudes: [Amplitude],
   edit settings: [Setting],
   first_element: u32,
+  floor: Int,
 ) {
+  require 0 <= floor <= 1 << 32
   claim never panics
   claim terminates
 
-  thinner.fill_pattern(beam, amplitudes, edit settings, first_element)
+  thinner.fill_pattern(beam, amplitudes, edit settings, first_element, floor)
 }
 
-// A caller that doesn't name a first element gets the pattern from element 0.
+// A caller that names neither a first element nor a floor gets the pattern from element 0, with a
+// floor of zero.
 pub fn fill_whole(thinner: Thinner, beam: u64, amplitudes: [Amplitude], edit settings: [Setting]) {
   claim succeeds == (settings.size == amplitudes.size and amplitudes.size <= 1 << 32)
   claim if succeeds {
-    every i in 0..amplitudes.size { settings[i] == thinner.setting(beam, u32(i), amplitudes[i]) }
+    every i in 0..amplitudes.size {
+      settings[i] == thinner.setting(beam, u32(i), amplitudes[i], 0)
+    }
   }
 
   thinner.fill_pattern(beam, amplitudes, edit settings)
@@ -72,8 +83,9 @@ pub fn steer_one(
   position: [i32; 3],
   calibration: u32,
   rounding: Rounding,
+  floor: Int,
 ) -> Drive {
-  require 0 <= amplitude <= 1 << 32
+  require 0 <= amplitude <= 1 << 32, 0 <= floor <= 1 << 32
   claim never panics
   claim terminates
 
@@ -85,6 +97,7 @@ pub fn steer_one(
     Position { x: position[0], y: position[1], z: position[2] },
     calibration,
     rounding,
+    floor,
   )
 }
 
@@ -98,7 +111,9 @@ pub fn steer_part(
   edit drives: [Drive],
   first_element: u32,
   rounding: Rounding,
+  floor: Int,
 ) {
+  require 0 <= floor <= 1 << 32
   claim never panics
   claim terminates
 
@@ -111,10 +126,12 @@ pub fn steer_part(
     edit drives,
     first_element,
     rounding,
+    floor,
   )
 }
 
-// A caller that names neither a first element nor a rounding gets dithered codes from element 0.
+// A caller that names no first element, rounding or floor gets dithered codes from element 0, with
+// a floor of zero.
 pub fn steer_whole(
   thinner: Thinner,
   beam: u64,
@@ -137,6 +154,7 @@ pub fn steer_whole(
         positions[i],
         calibrations[i],
         :dithered,
+        0,
       )
     }
   }

@@ -134,10 +134,26 @@ pub proof fn more_amplitude_keeps_the_setting(
   element: u32,
   lower: Amplitude,
   higher: Amplitude,
+  floor: Amplitude,
 ) {
   require lower <= higher
-  claim if thinner.setting(beam, element, lower) is :on(step) {
-    thinner.setting(beam, element, higher) == :on(step)
+  claim if thinner.setting(beam, element, lower, floor) is :on(step) {
+    thinner.setting(beam, element, higher, floor) == :on(step)
+  }
+}
+
+// Nor does raising the floor.
+pub proof fn more_floor_keeps_the_setting(
+  thinner: Thinner,
+  beam: u64,
+  element: u32,
+  amplitude: Amplitude,
+  lower: Amplitude,
+  higher: Amplitude,
+) {
+  require lower <= higher
+  claim if thinner.setting(beam, element, amplitude, lower) is :on(step) {
+    thinner.setting(beam, element, amplitude, higher) == :on(step)
   }
 }
 
@@ -301,6 +317,49 @@ pub fn Thinner.steer_element(
     steering.ideal_phase(slopes, position, calibration),
     rounding,
   )
+}
+
+// Raising the floor never turns a steered element off, or changes its code.
+pub proof fn more_floor_keeps_the_drive(
+  thinner: Thinner,
+  beam: u64,
+  slopes: Slopes,
+  element: u32,
+  amplitude: Amplitude,
+  position: Position,
+  calibration: Phase,
+  rounding: Rounding,
+  lower: Amplitude,
+  higher: Amplitude,
+) {
+  spec before =
+    thinner.steer_element(beam, slopes, element, amplitude, position, calibration, rounding, lower)
+  spec after =
+    thinner.steer_element(beam, slopes, element, amplitude, position, calibration, rounding, higher)
+
+  require lower <= higher
+
+  claim if before is :on(_) { after == before }
+}
+
+// A caller that leaves out the floor has each element decided by its own amplitude.
+pub proof fn no_floor_raises_nothing(
+  thinner: Thinner,
+  beam: u64,
+  slopes: Slopes,
+  element: u32,
+  amplitude: Amplitude,
+  position: Position,
+  calibration: Phase,
+  rounding: Rounding,
+) {
+  spec hash = hashing.published_hash(thinner.key, thinner.array_id, beam, element)
+  spec ideal = steering.ideal_phase(slopes, position, calibration)
+
+  claim thinner.setting(beam, element, amplitude)
+    == rule.decide(hash, amplitude, thinner.phase_bits)
+  claim thinner.steer_element(beam, slopes, element, amplitude, position, calibration, rounding)
+    == steering.decide(hash, amplitude, thinner.phase_bits, ideal, rounding)
 }
 
 // These are PatternError's cases, in words that cover a steered switch's four lists.
