@@ -1,5 +1,5 @@
-// Fills patterns for many keys, arrays, beams and phase shifters, and compares every setting with
-// the one that `Thinner.setting` gives. Then does the same for steering.
+// Fills patterns for many keys, arrays, beams, floors and phase shifters, and compares every
+// setting with the one that `Thinner.setting` gives. Then does the same for steering.
 import random { Rng }
 import thinning {
   Amplitude, Drive, PhaseBits, Position, Rounding, Setting, Slopes, Thinner, full_amplitude,
@@ -12,15 +12,19 @@ fn main() {
   var rng = random.new(1)
   for _ in 0..100 {
     for phase_bits in 0..=32 {
-      for size in 0..=max_size { compare(edit rng, phase_bits, size) }
+      for size in 0..=max_size {
+        compare(edit rng, phase_bits, size, floor: 0)
+        compare(edit rng, phase_bits, size, floor: number_up_to(edit rng, full_amplitude))
+      }
     }
   }
 
   // README.md's largest array, in one call and with a remainder.
-  compare(edit rng, 6, 1_000_003)
+  compare(edit rng, 6, 1_000_003, floor: 0)
+  compare(edit rng, 6, 1_000_003, floor: 1 << 30)
 }
 
-fn compare(edit rng: Rng, phase_bits: PhaseBits, size: Size) {
+fn compare(edit rng: Rng, phase_bits: PhaseBits, size: Size, floor: Amplitude) {
   var key = [u8(0); 16]
   key[..].copy_from(rng.bytes(16))
   thinner = Thinner(key, array_id: rng.next(), phase_bits: phase_bits)
@@ -30,15 +34,15 @@ fn compare(edit rng: Rng, phase_bits: PhaseBits, size: Size) {
 
   // This step is all but never right, so it shows up if an element is skipped.
   var settings = List.filled(size, Setting.on(0xdead_beef))
-  thinner.fill_pattern(beam, amplitudes, edit settings, u32(first))
+  thinner.fill_pattern(beam, amplitudes, edit settings, u32(first), floor)
 
   for i, amplitude in amplitudes {
-    if settings[i] != thinner.setting(beam, u32(first + i), amplitude) {
+    if settings[i] != thinner.setting(beam, u32(first + i), amplitude, floor) {
       panic("element {first + i} of array {thinner.array_id} differs for beam {beam}")
     }
   }
 
-  compare_steering(edit rng, thinner, beam, first, amplitudes)
+  compare_steering(edit rng, thinner, beam, first, amplitudes, floor)
 }
 
 fn compare_steering(
@@ -47,6 +51,7 @@ fn compare_steering(
   beam: u64,
   first: Int,
   amplitudes: [Amplitude],
+  floor: Amplitude,
 ) {
   slopes = Slopes { x: phase(edit rng), y: phase(edit rng), z: phase(edit rng) }
   positions = amplitudes.map(_ => Position {
@@ -68,6 +73,7 @@ fn compare_steering(
       edit drives,
       u32(first),
       rounding,
+      floor,
     )
 
     for i, amplitude in amplitudes {
@@ -80,6 +86,7 @@ fn compare_steering(
         positions[i],
         calibrations[i],
         rounding,
+        floor,
       )
       if drives[i] != alone {
         panic(
