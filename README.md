@@ -28,8 +28,8 @@ fn main() {
 | Call | What it does |
 |-|-|
 | `Thinner(key, array_id, phase_bits)` | Describes an array whose phase shifters have 0 to 32 bits. |
-| `steer(beam, slopes, amplitudes, positions, calibrations, edit drives, first_element = 0, rounding = :dithered)` | Sets each element to `:off` or `:on(code)`. The other rounding is `:nearest`. A controller that drives part of an array passes the number of that part's first element. It fails with a `SteeringError`: `:sizes_differ` if any of the four lists differ in size, and otherwise `:too_many_elements` if an element's number wouldn't fit in 32 bits. |
-| `steer_element(beam, slopes, element, amplitude, position, calibration, rounding = :dithered)` | Returns one element's drive. |
+| `steer(beam, slopes, amplitudes, positions, calibrations, edit drives, first_element = 0, rounding = :dithered, floor = 0)` | Sets each element to `:off` or `:on(code)`. The other rounding is `:nearest`. A controller that drives part of an array passes the number of that part's first element. It fails with a `SteeringError`: `:sizes_differ` if any of the four lists differ in size, and otherwise `:too_many_elements` if an element's number wouldn't fit in 32 bits. |
+| `steer_element(beam, slopes, element, amplitude, position, calibration, rounding = :dithered, floor = 0)` | Returns one element's drive. |
 | `slopes_of(cosine_x, cosine_y, cosine_z, wavelength)` | Returns the slopes for three direction cosines, which needn't have length 1, and a wavelength in the positions' unit. It returns none if a cosine isn't from -1 to 1, if the wavelength isn't finite and above zero, or if a cosine divided by the wavelength isn't finite. You can also write `Slopes { x, y, z }` yourself. |
 | `phase_of(turns)` | Rounds a float to the nearest phase, or to the larger of two that are equally near, and then drops whole turns. It returns none only for NaN and the infinities. |
 | `amplitude_of(fraction)` | Rounds a float to the nearest amplitude, or to the larger of two that are equally near. It returns none for NaN, or for a float that's 2^-33 or more outside 0 to 1. |
@@ -46,15 +46,23 @@ These calls keep the same elements on, but give each a dither step in place of a
 
 | Call | What it does |
 |-|-|
-| `fill_pattern(beam, amplitudes, edit settings, first_element = 0)` | Sets each element to `:off` or `:on(step)`. It fails with a `PatternError`: `:sizes_differ` if the two lists differ in size, and otherwise `:too_many_elements` if an element's number wouldn't fit in 32 bits. |
-| `setting(beam, element, amplitude)` | Returns one element's setting. |
+| `fill_pattern(beam, amplitudes, edit settings, first_element = 0, floor = 0)` | Sets each element to `:off` or `:on(step)`. It fails with a `PatternError`: `:sizes_differ` if the two lists differ in size, and otherwise `:too_many_elements` if an element's number wouldn't fit in 32 bits. |
+| `setting(beam, element, amplitude, floor = 0)` | Returns one element's setting. |
 
 A dither step is drawn evenly from 0 to 2^phase_bits - 1. Don't send it to a shifter or add it to a code, which would leave no main beam.
 
 `stet build demo/main.stet -o tmp/demo && tmp/demo` draws a thinned round array.
 
+## Filling in thin edges
+A deep taper leaves the edges of an array nearly empty. To fill them in and narrow the beam, give a switch a floor, as in `thinner.fill_pattern(beam, amplitudes, edit settings, floor: thinning.full_amplitude / 4)`. `steer`, `steer_element` and `setting` take one too.
+
+- The floor is an amplitude. An element whose amplitude is below it is raised to it for that switch, and your amplitudes aren't changed.
+- **Amplitude zero isn't raised, and stays off at any floor.** If your taper reaches zero, as a Hann or Blackman window does at its ends, give an amplitude of 1 (2^-32) to the elements that a floor should fill in.
+- The floor isn't hashed, so raising it only adds elements. Those that were on keep their steps and codes.
+- Give the same floor to all the controllers of an array.
+
 ## The time that a switch takes
-bench/main.stet measured these on one Xeon core. Both roundings take the same time.
+bench/main.stet measured these on one Xeon core, with no floor. A floor adds about 5% to 25%. Both roundings take the same time.
 
 | Elements | `steer`, AVX-512 | `steer`, AVX2 | `fill_pattern`, AVX-512 | `fill_pattern`, AVX2 |
 |-|-|-|-|-|
@@ -63,9 +71,11 @@ bench/main.stet measured these on one Xeon core. Both roundings take the same ti
 
 ## The formulas, for other implementations
     hash      = SipHash-2-4(key, array_id ‖ beam ‖ element)   8, 8 and 4 bytes, each little-endian
-    on        = (hash >> 32) < amplitude
+    raised    = 0                                             if amplitude = 0
+    raised    = max(amplitude, floor)                         otherwise
+    on        = (hash >> 32) < raised
 
-    phase_of  = floor(turns × 2^32 + 1/2) mod 2^32
+    phase_of  = ⌊turns × 2^32 + 1/2⌋ mod 2^32
     slope     = phase_of(-cosine / wavelength)                divided as 64-bit floats
 
     ideal     = (calibration + x × slope_x + y × slope_y + z × slope_z) mod 2^32
@@ -80,17 +90,18 @@ bench/main.stet measured these on one Xeon core. Both roundings take the same ti
 Apart from that one division, the arithmetic is exact, and `mod` is never negative. Working out `phase_of` as it's written in floats would round the sum, or overflow.
 
 ## What's proved
-- `steer` and `steer_element` give the same drives, and both follow the formulas for `hash` and `on`, and from `ideal` to `code`. So a drive doesn't depend on what the buffer held, or on how the array is divided among calls. If you leave out `steer`'s last two arguments, it dithers from element 0.
-- A steered element is on exactly when `setting` says that it is.
+- `steer` and `steer_element` give the same drives, and both follow the formulas from `hash` to `on`, and from `ideal` to `code`. So a drive doesn't depend on what the buffer held, or on how the array is divided among calls with the same floor. If you leave out `steer`'s last three arguments, it dithers from element 0 with a floor of zero.
+- A steered element is on exactly when `setting` says that it is, at the same floor.
 - A code always fits the shifter's bits, and is one of the two on either side of the ideal phase. The nearest code is at most half their gap away.
-- Among the hashes that keep an element, whatever its amplitude, the share that dither takes up a code is exactly the remainder over 2^32. With 0 bits, every code is 0.
+- Among the hashes that keep an element, whatever its amplitude and the floor, the share that dither takes up a code is exactly the remainder over 2^32. With 0 bits, every code is 0.
 - `slopes_of` and `phase_of` refuse exactly what the table says, and each slope is `phase_of` its quotient. `phase_of` rounds what's left after the whole turns as the table says. That taking those away in floats loses nothing is only tested.
-- An element stays on exactly when the top 32 bits of its hash are below its amplitude, so the share of all 2^64 hashes that keep it is exactly its amplitude.
-- Amplitude zero is never on, full amplitude is never off, and a dither step always fits the phase shifter's bits.
-- An element's setting depends only on the key, array, beam, element number, amplitude and phase bits, and not on what the buffer held or how the array is divided among calls of `fill_pattern`.
-- `setting` and `fill_pattern` give the same settings, and both follow the formulas for `hash`, `on` and `step`. If you leave out `first_element`, the pattern starts at element 0.
+- An element stays on exactly when the top 32 bits of its hash are below its `raised` amplitude, so the share of all 2^64 hashes that keep it is exactly that. With no floor, that's its own amplitude.
+- At any floor, amplitude zero is never on, full amplitude is never off, and a dither step always fits the phase shifter's bits.
+- An element's setting depends only on the key, array, beam, element number, amplitude, floor and phase bits, and not on what the buffer held or how the array is divided among calls of `fill_pattern`.
+- `setting` and `fill_pattern` give the same settings, and both follow the formulas for `hash`, `raised`, `on` and `step`. If you leave out `first_element`, the pattern starts at element 0.
 - Raising an element's amplitude never turns it off or changes its dither.
-- `steer` and `fill_pattern` fail exactly when the tables above say, with the errors that they name, and then leave the buffer as it was.
+- Raising the floor never turns an element off, or changes the step or the code of one that was on.
+- `steer` and `fill_pattern` fail exactly when the tables above say, whatever the floor, with the errors that they name, and then leave the buffer as it was.
 - `amplitude_of` rounds and refuses exactly as the table says. So 0.0 gives zero, 1.0 gives full amplitude, and a larger fraction never gets a smaller amplitude.
 - For any arguments that their types allow, all eight calls finish and don't panic (proved.stet).
 - `steer`, `steer_element`, `slopes_of`, `phase_of`, `fill_pattern` and `setting` never allocate or free memory. That's checked on this package's own native build, and never for JavaScript. To have it checked in your program too, put `claim never allocates` and `claim never frees` on the function that calls them.
@@ -99,8 +110,8 @@ The proofs are about the source, and take the claims of Stet's standard library 
 
 ## What's only tested
 - That this specification is the SipHash that others implement. It's tested on its authors' reference vector and on answers from OpenSSL.
-- That the built program's vector instructions do what the proved source says. That's tested on random inputs with AVX-512 and AVX2, where the machine has them, on a million elements in one call, and on a sample from a run of all 2^32 element numbers. The tests also run optimized and as Wasm. None runs the version for an x86 processor without AVX2, or a build for ARM or JavaScript.
-- That real hashes behave like random ones: the share of live elements follows the amplitude, dither steps are even, and another key, array or beam gives an unrelated pattern.
+- That the built program's vector instructions do what the proved source says. That's tested on random inputs with AVX-512 and AVX2, where the machine has them, and on a million elements in one call, both with and without a floor. With no floor, it's also tested on a sample from a run of all 2^32 element numbers. The tests also run optimized and as Wasm. None runs the version for an x86 processor without AVX2, or a build for ARM or JavaScript.
+- That real hashes behave like random ones: the share of live elements follows the raised amplitude, dither steps are even, and another key, array or beam gives an unrelated pattern.
 - That `phase_of` is exact for floats of every size. It's compared with a version that works from the float's bits.
 - That the codes form a beam. On one 1,024-element Hamming line with 3-bit shifters, dither costs under 0.5 dB toward the aim, and its lobes are lower than the nearest codes' worst.
 - That `steer_element` dithers unless you say otherwise.
@@ -108,4 +119,4 @@ The proofs are about the source, and take the claims of Stet's standard library 
 - The wording of the errors, and the example above.
 
 ## What's checked at run time
-An amplitude or a number of phase bits that's out of range panics where your code makes it. For a number from outside, use `Amplitude.of(n)` or `PhaseBits.of(n)`, which return none instead.
+An amplitude, a floor or a number of phase bits that's out of range panics where your code makes it. For a number from outside, use `Amplitude.of(n)` or `PhaseBits.of(n)`, which return none instead.
