@@ -57,7 +57,7 @@ A dither step is drawn evenly from 0 to 2^phase_bits - 1. Don't send it to a shi
 A deep taper leaves the edges of an array nearly empty. To fill them in and narrow the beam, give a switch a floor, as in `thinner.fill_pattern(beam, amplitudes, edit settings, floor: thinning.full_amplitude / 4)`. `steer`, `steer_element` and `setting` take one too.
 
 - The floor is an amplitude. An element whose amplitude is below it is raised to it for that switch, and your amplitudes aren't changed.
-- **Amplitude zero isn't raised, and stays off at any floor.** If your taper reaches zero, as a Hann or Blackman window does at its ends, give an amplitude of 1 (2^-32) to the elements that a floor should fill in.
+- **Amplitude zero isn't raised, and stays off at any floor.** A Hann or Blackman window is zero at its ends, and `amplitude_of` gives zero for any fraction below 2^-33, as in a steep Gaussian's tails. If a floor should fill in such elements, give them an amplitude of 1 (2^-32).
 - The floor isn't hashed, so raising it only adds elements. Those that were on keep their steps and codes.
 - Give the same floor to all the controllers of an array.
 
@@ -90,26 +90,36 @@ bench/main.stet measured these on one Xeon core, with no floor. A floor adds abo
 Apart from that one division, the arithmetic is exact, and `mod` is never negative. Working out `phase_of` as it's written in floats would round the sum, or overflow.
 
 ## What's proved
-- `steer` and `steer_element` give the same drives, and both follow the formulas from `hash` to `on`, and from `ideal` to `code`. So a drive doesn't depend on what the buffer held, or on how the array is divided among calls with the same floor. If you leave out `steer`'s last three arguments, it dithers from element 0 with a floor of zero.
-- A steered element is on exactly when `setting` says that it is, at the same floor.
-- A code always fits the shifter's bits, and is one of the two on either side of the ideal phase. The nearest code is at most half their gap away.
-- Among the hashes that keep an element, whatever its amplitude and the floor, the share that dither takes up a code is exactly the remainder over 2^32. With 0 bits, every code is 0.
-- `slopes_of` and `phase_of` refuse exactly what the table says, and each slope is `phase_of` its quotient. `phase_of` rounds what's left after the whole turns as the table says. That taking those away in floats loses nothing is only tested.
-- An element stays on exactly when the top 32 bits of its hash are below its `raised` amplitude, so the share of all 2^64 hashes that keep it is exactly that. With no floor, that's its own amplitude.
-- At any floor, amplitude zero is never on, full amplitude is never off, and a dither step always fits the phase shifter's bits.
-- An element's setting depends only on the key, array, beam, element number, amplitude, floor and phase bits, and not on what the buffer held or how the array is divided among calls of `fill_pattern`.
-- `setting` and `fill_pattern` give the same settings, and both follow the formulas for `hash`, `raised`, `on` and `step`. If you leave out `first_element`, the pattern starts at element 0.
-- Raising an element's amplitude never turns it off or changes its dither.
-- Raising the floor never turns an element off, or changes the step or the code of one that was on.
-- `steer` and `fill_pattern` fail exactly when the tables above say, whatever the floor, with the errors that they name, and then leave the buffer as it was.
-- `amplitude_of` rounds and refuses exactly as the table says. So 0.0 gives zero, 1.0 gives full amplitude, and a larger fraction never gets a smaller amplitude.
-- For any arguments that their types allow, all eight calls finish and don't panic (proved.stet).
+Which elements stay on:
+- An element stays on exactly when the top 32 bits of its hash are below its `raised` amplitude, so the share of hashes that keep it is exactly that. With no floor, that's its own amplitude.
+- Amplitude zero is never on, and full amplitude is never off, at any floor.
+- Steering never changes which elements are on.
+- Raising an element's amplitude or the floor never turns it off, or changes its step or its code.
+
+Steps and codes:
+- A step or a code always fits the shifter's bits. With 0 bits, it's always 0.
+- A code is one of the two on either side of the ideal phase. With `:nearest`, it's at most half their gap away.
+- Dither is unbiased. If the ideal phase is a quarter of the way from the lower to the upper, exactly a quarter of the hashes that keep the element give the upper. The same goes for any other fraction, at any amplitude and floor.
+
+Controllers agree:
+- `steer`, `steer_element`, `fill_pattern` and `setting` follow the formulas above. So an element gets the same answer alone, in a part or in the whole array, whatever the buffer held.
+- If you leave them out, `floor` and `first_element` are 0, and `steer` dithers.
+
+Converting floats:
+- `amplitude_of`, `phase_of` and `slopes_of` return none exactly when the table says.
+- `amplitude_of` rounds as the table says. So 0.0 gives zero, 1.0 gives full amplitude, and a larger fraction never gets a smaller amplitude.
+- `phase_of` rounds a fraction of a turn as the table says. That it drops whole turns correctly is only tested.
+- Each slope is `phase_of(-cosine / wavelength)`.
+
+Failures and memory:
+- `steer` and `fill_pattern` fail exactly when the tables say, with the errors that they name, and then leave the buffer as it was.
+- Every call in the tables finishes without a panic, for any arguments that its types allow.
 - `steer`, `steer_element`, `slopes_of`, `phase_of`, `fill_pattern` and `setting` never allocate or free memory. That's checked on this package's own native build, and never for JavaScript. To have it checked in your program too, put `claim never allocates` and `claim never frees` on the function that calls them.
 
-The proofs are about the source, and take the claims of Stet's standard library as given. In them, "SipHash-2-4" means that library's specification of it.
+The exact shares are among all 2^64 possible hashes, so a real array only comes close to them. The proofs are about the source, and take the claims of Stet's standard library as given. In them, "SipHash-2-4" means that library's specification of it.
 
 ## What's only tested
-- That this specification is the SipHash that others implement. It's tested on its authors' reference vector and on answers from OpenSSL.
+- That the standard library's specification is the SipHash that others implement. It's tested on its authors' reference vector and on answers from OpenSSL.
 - That the built program's vector instructions do what the proved source says. That's tested on random inputs with AVX-512 and AVX2, where the machine has them, and on a million elements in one call, both with and without a floor. With no floor, it's also tested on a sample from a run of all 2^32 element numbers. The tests also run optimized and as Wasm. None runs the version for an x86 processor without AVX2, or a build for ARM or JavaScript.
 - That real hashes behave like random ones: the share of live elements follows the raised amplitude, dither steps are even, and another key, array or beam gives an unrelated pattern.
 - That `phase_of` is exact for floats of every size. It's compared with a version that works from the float's bits.
