@@ -87,6 +87,50 @@ test "a window's rounding error is accepted" {
   expect amplitude_of(1.0 + F64.epsilon()) == full_amplitude
 }
 
+// The usual sum of cosines, with its coefficients and its arithmetic in 32-bit floats.
+fn window_in_32_bits(coefficients: [F32], size: Size) -> List<F64> {
+  List.filled_by(size, x => {
+    var sum: F32 = 0.0
+    for k, coefficient in coefficients {
+      sum += coefficient * (F32(tau) * F32(k * x) / F32(size - 1)).cos()
+    }
+
+    F64(sum)
+  })
+}
+
+const blackman: List<F32> = [0.42, -0.5, 0.08]
+const nuttall: List<F32> = [0.355768, -0.487396, 0.144232, -0.012604]
+
+test "a window that's worked out in 32-bit floats is accepted, with its ends at zero" {
+  window = window_in_32_bits(each(blackman, nuttall), 1024)
+  expect window[0] < 0.0 and amplitude_of(window[0]) == 0
+  expect window.all(fraction => amplitude_of(fraction) is not none)
+}
+
+test "the center of a Hamming window with 32-bit coefficients is full" {
+  center = F64(F32(0.54)) + F64(F32(0.46))
+  expect center > 1.0 and amplitude_of(center) == full_amplitude
+}
+
+fn two_to_the(power: Int) -> F64 { (1.0).ldexp(power) }
+
+test "a fraction that's up to 2^-20 out of range gives zero or full amplitude" {
+  excess = each(two_to_the(-26), two_to_the(-25), 1e-9, two_to_the(-20))
+  expect amplitude_of(-excess) == 0
+  expect amplitude_of(1.0 + excess) == full_amplitude
+}
+
+test "a 32-bit window's ends stay off at any floor, and its center is on" {
+  (floor, steps) = each(
+    (0, [Setting.off, :off, :on(6), :off, :off]),
+    (full_amplitude, [Setting.off, :on(7), :on(6), :on(6), :off]),
+  )
+  window = [-two_to_the(-26), 0.34, 1.0 + two_to_the(-25), 0.34, -two_to_the(-26)]
+  amplitudes = window.map(fraction => amplitude_of(fraction) else panic("refused"))
+  expect pattern(Thinner(key, 7, 3), 42, amplitudes, floor: floor) == steps[..]
+}
+
 test "a fraction that's out of range is refused" {
   expect amplitude_of(each(-1e-9, 1.0 + 1e-9, -1.0, 50.0, F64.infinity(), 0.0 / 0.0)) is none
 }
