@@ -29,9 +29,16 @@ pub fn amplitude_of(fraction: F64) -> Amplitude? {
   // The fraction in units of 2^-33. Multiplying by a power of two doesn't round.
   spec half_units = fraction * 8_589_934_592.0
 
-  claim (result is not none) == (-1.0 < half_units < 8_589_934_593.0)
+  // The limits are written out, so that they don't follow a slip in the code's.
+  claim (result is not none) == (-1.0 / 1_048_576.0 <= fraction <= 1.0 + 1.0 / 1_048_576.0)
   claim if result is some(amplitude) {
-    F64(2 * amplitude - 1) <= half_units < F64(2 * amplitude + 1)
+    if fraction <= 0.0 {
+      amplitude == 0
+    } else if fraction >= 1.0 {
+      amplitude == 1 << 32
+    } else {
+      F64(2 * amplitude - 1) <= half_units < F64(2 * amplitude + 1)
+    }
   }
 
   // A valid taper is never refused, and its ends stay always off and always on.
@@ -340,6 +347,29 @@ pub proof fn more_floor_keeps_the_drive(
   require lower <= higher
 
   claim if before is :on(_) { after == before }
+}
+
+// A window's rounding error never turns on an element that should be off, or the reverse.
+pub proof fn a_taper_keeps_its_extremes(
+  thinner: Thinner,
+  beam: u64,
+  slopes: Slopes,
+  element: u32,
+  fraction: F64,
+  amplitude: Amplitude,
+  position: Position,
+  calibration: Phase,
+  rounding: Rounding,
+  floor: Amplitude,
+) {
+  spec setting = thinner.setting(beam, element, amplitude, floor)
+  spec drive =
+    thinner.steer_element(beam, slopes, element, amplitude, position, calibration, rounding, floor)
+
+  require amplitude_of(fraction) == amplitude
+
+  claim if fraction <= 0.0 { setting is :off and drive is :off }
+  claim if fraction >= 1.0 { setting is :on(_) and drive is :on(_) }
 }
 
 // A caller that leaves out the floor has each element decided by its own amplitude.
