@@ -13,6 +13,9 @@
 7. Steering never changes which elements are on.
 8. A dither step can't be passed by mistake where a code is wanted.
 9. Raising the floor never turns an element off, and never changes the step or the code of one that was already on.
+10. A fraction within 2^-20 of the range from 0 to 1, including both limits, is never refused, and any other always is.
+11. A fraction of zero or below never gives an element that's on, whatever the floor, and a fraction of 1 or above never gives one that's off.
+12. A larger fraction never gets a smaller amplitude.
 
 ## Other rules
 - Each beam draws its own pattern, so an element may be on for one beam and off for the next.

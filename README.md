@@ -32,11 +32,12 @@ fn main() {
 | `steer_element(beam, slopes, element, amplitude, position, calibration, rounding = :dithered, floor = 0)` | Returns one element's drive. |
 | `slopes_of(cosine_x, cosine_y, cosine_z, wavelength)` | Returns the slopes for three direction cosines, which needn't have length 1, and a wavelength in the positions' unit. It returns none if a cosine isn't from -1 to 1, if the wavelength isn't finite and above zero, or if a cosine divided by the wavelength isn't finite. You can also write `Slopes { x, y, z }` yourself. |
 | `phase_of(turns)` | Rounds a float to the nearest phase, or to the larger of two that are equally near, and then drops whole turns. It returns none only for NaN and the infinities. |
-| `amplitude_of(fraction)` | Rounds a float to the nearest amplitude, or to the larger of two that are equally near. It returns none for NaN, or for a float that's 2^-33 or more outside 0 to 1. |
+| `amplitude_of(fraction)` | Rounds a float to the nearest amplitude, or to the larger of two that are equally near. A float that's below 0 or above 1 by at most 2^-20 (about 1e-6) gives zero or full amplitude. It returns none for any that's farther out, and for NaN. |
 
 - A phase is a whole number of 2^-32ths of a turn. An element's calibration is a phase, and a slope is the phase per unit along one axis.
 - A position is three `i32`s, in a unit of your choice. A slope can be rounded by 2^-33 of a turn per unit, so it can move the phase of an element 2^24 units from the origin by 0.7°. Put the origin near the array, and choose a unit no finer than you need.
 - An amplitude is a whole number of 2^-32ths, from 0 to `full_amplitude`, which is **2^32 and not `0xffff_ffff`**.
+- `amplitude_of`'s limit of 2^-20 allows for the rounding in a window that's worked out in 32-bit floats. A taper that really goes negative, such as a flat-top window, can't be had by thinning, and is refused.
 - A `Code` is already dithered, so send `u32(code)` to the shifter as it is. Have your driver take a `Code`, and it can't be given a dither step by mistake.
 
 If your controllers' math libraries differ, work out the taper and the cosines once, and give them all the same numbers.
@@ -107,7 +108,7 @@ Controllers agree:
 
 Converting floats:
 - `amplitude_of`, `phase_of` and `slopes_of` return none exactly when the table says.
-- `amplitude_of` rounds as the table says. So 0.0 gives zero, 1.0 gives full amplitude, and a larger fraction never gets a smaller amplitude.
+- `amplitude_of` rounds as the table says. So a larger fraction never gets a smaller amplitude. At any floor, steered or not, a fraction of zero or below never gives an element that's on, and one of 1 or above never gives one that's off.
 - `phase_of` rounds a fraction of a turn as the table says. That it drops whole turns correctly is only tested.
 - Each slope is `phase_of(-cosine / wavelength)`.
 
@@ -122,6 +123,7 @@ The exact shares are among all 2^64 possible hashes, so a real array only comes 
 - That the standard library's specification is the SipHash that others implement. It's tested on its authors' reference vector and on answers from OpenSSL.
 - That the built program's vector instructions do what the proved source says. That's tested on random inputs with AVX-512 and AVX2, where the machine has them, and on a million elements in one call, both with and without a floor. With no floor, it's also tested on a sample from a run of all 2^32 element numbers. The tests also run optimized and as Wasm. None runs the version for an x86 processor without AVX2, or a build for ARM or JavaScript.
 - That real hashes behave like random ones: the share of live elements follows the raised amplitude, dither steps are even, and another key, array or beam gives an unrelated pattern.
+- That 2^-20 is enough for a window in 32-bit floats. It's tested on 1,024-element Blackman and Nuttall windows, and on a Hamming window's center.
 - That `phase_of` is exact for floats of every size. It's compared with a version that works from the float's bits.
 - That the codes form a beam. On one 1,024-element Hamming line with 3-bit shifters, dither costs under 0.5 dB toward the aim, and its lobes are lower than the nearest codes' worst.
 - That `steer_element` dithers unless you say otherwise.

@@ -22,9 +22,13 @@ pub type Setting = rule.Setting
 // This is 2^32, and not 0xffff_ffff.
 pub const full_amplitude: Amplitude = rule.full_amplitude
 
+// 2^-20, which covers the rounding error of a window that's worked out in 32-bit floats.
+const rounding_allowance = 1.0 / 1_048_576.0
+
 // Returns the amplitude nearest to a fraction from 0 to 1, or the larger of two that are equally
-// near. A window's formula can miss 0 or 1 by a rounding error, so a fraction that's less than
-// 2^-33 out of range is accepted. Returns none for any other, or for NaN.
+// near. A window's formula can miss 0 or 1 by a rounding error, so a fraction that's up to 2^-20
+// out of range gives zero or full amplitude. Returns none for any other, or for NaN, since thinning
+// can't give a taper that really goes negative or above 1.
 pub fn amplitude_of(fraction: F64) -> Amplitude? {
   // The fraction in units of 2^-33. Multiplying by a power of two doesn't round.
   spec half_units = fraction * 8_589_934_592.0
@@ -46,6 +50,10 @@ pub fn amplitude_of(fraction: F64) -> Amplitude? {
   claim if fraction == 0.0 { result == 0 }
   claim if fraction == 1.0 { result == full_amplitude }
   claim never panics
+
+  if not -rounding_allowance <= fraction <= 1.0 + rounding_allowance { return none }
+  if fraction <= 0.0 { return 0 }
+  if fraction >= 1.0 { return full_amplitude }
 
   // This rounds in whole numbers, because the prover doesn't know which way `round` takes a half.
   halves = try (fraction * 8_589_934_592.0).to_int(0, 2 * full_amplitude)

@@ -67,17 +67,33 @@ test "a fraction that's halfway between two amplitudes gets the larger" {
   expect amplitude_of(next_toward_zero(halfway)) == below
 }
 
-test "the range ends half a unit beyond zero and full" {
-  (limit, nearest) = each((-0.5, 0), (4_294_967_296.5, full_amplitude))
-  expect amplitude_of(fraction_of(limit)) is none
-  expect amplitude_of(next_toward_zero(fraction_of(limit))) == nearest
+fn two_to_the(power: Int) -> F64 { (1.0).ldexp(power) }
+
+test "a fraction that's just inside the range is rounded like any other" {
+  expect amplitude_of(1e-14) == 0
+  expect amplitude_of(two_to_the(-33)) == 1
+  expect amplitude_of(two_to_the(-26)) == 64
+  expect amplitude_of(1.0 - two_to_the(-24)) == 0xffff_ff00
+}
+
+test "the range ends 2^-20 beyond zero and full" {
+  (limit, nearest) = each((-two_to_the(-20), 0), (1.0 + two_to_the(-20), full_amplitude))
+  expect amplitude_of(limit) == nearest
+  expect amplitude_of(next_toward_zero(limit)) == nearest
+  expect amplitude_of(limit.nextafter(2.0 * limit)) is none
+}
+
+fn plain_amplitude(fraction: F64) -> Int? {
+  if -two_to_the(-20) <= fraction <= 0.0 { return 0 }
+  if 1.0 <= fraction <= 1.0 + two_to_the(-20) { return 1 << 32 }
+  (fraction * 4_294_967_296.0).round().to_int(0, 1 << 32)
 }
 
 test "a fraction is rounded as F64.round does it" (any_float: F64, whole: Amplitude) {
   // A generated float is seldom in range, and almost never near a half.
   halfway = fraction_of(F64(whole) + 0.5)
   for fraction in [any_float, halfway, next_toward_zero(halfway), fraction_of(F64(whole) - 0.25)] {
-    expect amplitude_of(fraction) == (fraction * 4_294_967_296.0).round().to_int(0, 1 << 32)
+    expect amplitude_of(fraction) == plain_amplitude(fraction)
   }
 }
 
@@ -113,10 +129,8 @@ test "the center of a Hamming window with 32-bit coefficients is full" {
   expect center > 1.0 and amplitude_of(center) == full_amplitude
 }
 
-fn two_to_the(power: Int) -> F64 { (1.0).ldexp(power) }
-
 test "a fraction that's up to 2^-20 out of range gives zero or full amplitude" {
-  excess = each(two_to_the(-26), two_to_the(-25), 1e-9, two_to_the(-20))
+  excess = each(two_to_the(-33), two_to_the(-26), two_to_the(-25), 1e-9, two_to_the(-20))
   expect amplitude_of(-excess) == 0
   expect amplitude_of(1.0 + excess) == full_amplitude
 }
@@ -132,7 +146,8 @@ test "a 32-bit window's ends stay off at any floor, and its center is on" {
 }
 
 test "a fraction that's out of range is refused" {
-  expect amplitude_of(each(-1e-9, 1.0 + 1e-9, -1.0, 50.0, F64.infinity(), 0.0 / 0.0)) is none
+  expect amplitude_of(each(-0.0004, -0.07, -1.0, 50.0)) is none
+  expect amplitude_of(each(F64.infinity(), -F64.infinity(), F64.nan())) is none
 }
 
 fn pattern(
