@@ -109,7 +109,7 @@ Controllers agree:
 Converting floats:
 - `amplitude_of`, `phase_of` and `slopes_of` return none exactly when the table says.
 - `amplitude_of` rounds as the table says. So a larger fraction never gets a smaller amplitude. At any floor, steered or not, a fraction of zero or below never gives an element that's on, and one of 1 or above never gives one that's off.
-- `phase_of` rounds a fraction of a turn as the table says. That it drops whole turns correctly is only tested.
+- For any number of turns below 2^52 in size, `phase_of` drops the whole turns, as the standard library's `trunc` finds them, and rounds what's left as the table says. Any other finite number gives 0.
 - Each slope is `phase_of(-cosine / wavelength)`.
 
 Failures and memory:
@@ -124,7 +124,7 @@ The exact shares are among all 2^64 possible hashes, so a real array only comes 
 - That the built program's vector instructions do what the proved source says. That's tested on random inputs with AVX-512 and AVX2, where the machine has them, and on a million elements in one call, both with and without a floor. With no floor, it's also tested on a sample from a run of all 2^32 element numbers. The tests also run optimized and as Wasm. None runs the version for an x86 processor without AVX2, or a build for ARM or JavaScript.
 - That real hashes behave like random ones: the share of live elements follows the raised amplitude, dither steps are even, and another key, array or beam gives an unrelated pattern.
 - That 2^-20 is enough for a window in 32-bit floats. It's tested on 1,024-element Blackman and Nuttall windows, and on a Hamming window's center.
-- That `phase_of` is exact for floats of every size. It's compared with a version that works from the float's bits.
+- That dropping whole turns loses nothing else: `trunc` and subtracting it are exact, and no float of 2^52 or more has a fraction. For floats of every size, `phase_of` is compared with a version that works from the float's bits.
 - That the codes form a beam. On one 1,024-element Hamming line with 3-bit shifters, dither costs under 0.5 dB toward the aim, and its lobes are lower than the nearest codes' worst.
 - That `steer_element` dithers unless you say otherwise.
 - That the compiler refuses a dither step, or a buffer of them, where codes are wanted.

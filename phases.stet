@@ -11,14 +11,17 @@ pub fn phase_of(turns: F64) -> Phase? {
   // What's left after the whole turns, in units of 2^-33.
   spec half_units = (turns - turns.trunc()) * 8_589_934_592.0
 
+  // The limit is written out, so that it doesn't follow a slip in the code's constant.
+  spec can_have_fraction = turns.abs() < F64(1 << 52)
+
   claim (result is not none) == turns.is_finite()
-  claim if turns.abs() < two_to_the_52 {
+  claim if can_have_fraction {
     every units in -(1 << 32)..=1 << 32 {
       if F64(2 * units - 1) <= half_units < F64(2 * units + 1) { result == u32.wrap(units) }
     }
   }
 
-  claim if turns.is_finite() and turns.abs() >= two_to_the_52 { result == 0 }
+  claim if turns.is_finite() and not can_have_fraction { result == 0 }
 
   if not turns.is_finite() { return none }
   if turns.abs() >= two_to_the_52 { return 0 }

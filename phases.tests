@@ -4,6 +4,8 @@ test phase_of {
   0.25            => 0x4000_0000
   -0.25           => 0xc000_0000
   3.5             => 0x8000_0000
+  5.25            => 0x4000_0000
+  -5.25           => 0xc000_0000
   half_unit       => 1
   -half_unit      => 0
   1.0 - half_unit => 0
@@ -23,6 +25,11 @@ test "the largest floats with a fraction keep it" {
   expect phase_of(2_251_799_813_685_247.75) == 0xc000_0000
   expect phase_of(-2_251_799_813_685_247.75) == 0x4000_0000
   expect phase_of(each(4_503_599_627_370_495.5, -4_503_599_627_370_495.5)) == 0x8000_0000
+}
+
+test "floats from 2^52 up are whole turns" {
+  expect phase_of(each(4_503_599_627_370_496.0, -4_503_599_627_370_496.0)) == 0
+  expect phase_of(4_503_599_627_370_497.0) == 0
 }
 
 // Works from the float's bits, with no float arithmetic that could round.
