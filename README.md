@@ -57,6 +57,7 @@ A dither step is drawn evenly from 0 to 2^phase_bits - 1. Don't send it to a shi
 ## Filling in thin edges
 A deep taper leaves the edges of an array nearly empty. To fill them in and narrow the beam, give a switch a floor, as in `thinner.fill_pattern(beam, amplitudes, edit settings, floor: thinning.full_amplitude / 4)`. `steer`, `steer_element` and `setting` take one too.
 
+- **Give the floor by its name, as `floor:`.** In `fill_pattern` and `steer`, the argument after the buffer is `first_element`. So `fill_pattern(beam, amplitudes, edit settings, 1 << 30)` gives the pattern of elements 2^30 and up, with no floor and no warning.
 - The floor is an amplitude. An element whose amplitude is below it is raised to it for that switch, and your amplitudes aren't changed.
 - **Amplitude zero isn't raised, and stays off at any floor.** A Hann or Blackman window is zero at its ends, and `amplitude_of` gives zero for any fraction below 2^-33, as in a steep Gaussian's tails. If a floor should fill in such elements, give them an amplitude of 1 (2^-32).
 - The floor isn't hashed, so raising it only adds elements. Those that were on keep their steps and codes.

@@ -698,6 +698,15 @@ test "a switch has no floor unless it's given one, even after one that had" {
   expect drives == no_floor.dithered
 }
 
+test "a number after the buffer is the first element's, and a floor goes by its name" {
+  thinner = Thinner(key, 7, 3)
+  var settings = List.filled(8, Setting.on(1))
+  thinner.fill_pattern(42, [eighth; 8], edit settings, 1 << 30)
+  expect settings == List.filled(8, Setting.off)
+  thinner.fill_pattern(42, [eighth; 8], edit settings, floor: 1 << 30)
+  expect settings == [:off, :off, :off, :off, :on(1), :on(3), :on(4), :on(5)]
+}
+
 test "with a floor, a buffer of the wrong size is still refused, and left alone" {
   thinner = Thinner(key, 7, 3)
   var settings = List.filled(7, Setting.on(1))
