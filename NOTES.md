@@ -1,8 +1,5 @@
 # Notes
 
-## Open questions
-- **Should a floor raise an element of amplitude zero?** The floor's ticket raises any element "whose amplitude is below the floor", but SPEC.md says that amplitude zero is never kept (rule 2). The ticket doesn't mention that rule, and none of its cases has a zero. So zero stays off at every floor: a caller may use it for an element that's broken or absent, as demo/ does outside its rim. The cost is that a taper that ends at exactly zero, such as a Hann window, keeps those ends off unless the caller gives them an amplitude of 1 (2^-32). Raising zero too would mean changing `rule.raise`, and giving up rule 2 when there's a floor.
-
 ## Rules that must always hold
 1. An element stays on exactly when the top 32 bits of its hash are below its raised amplitude, so the share of hashes that keep it is exactly that. Its raised amplitude is the larger of its own and the switch's floor, except that zero stays zero.
 2. An element of amplitude zero is never on, and one of full amplitude is never off, whatever the floor.
