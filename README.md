@@ -42,6 +42,18 @@ fn main() {
 
 If your controllers' math libraries differ, work out the taper and the cosines once, and give them all the same numbers.
 
+## Choosing a rounding
+Dither lowers the lobes that rounding makes, but costs more toward the aim. This is how far the beam is below a perfect one from the same live elements, on a 1,024-element Hamming line at half-wavelength spacing, aimed at a cosine of 0.1875:
+
+| Phase bits | `:dithered`, the default | `:nearest` |
+|-|-|-|
+| 1 | 7.7 dB | 3.7 dB |
+| 2 | 1.9 dB | 0.9 dB |
+| 3 | 0.4 dB | 0.2 dB |
+
+- **At 1 bit, both roundings leave a mirror lobe as high as the beam,** at a cosine of -0.1875. So there dither costs more without lowering the worst lobe, and you may prefer `rounding: :nearest`.
+- At 2 and 3 bits, `:nearest` leaves a lobe only about 11 dB and 17 dB below a perfect beam, and dither keeps every lobe more than 20 dB below.
+
 ## Thinning without steering
 These calls keep the same elements on, but give each a dither step in place of a code.
 
@@ -126,7 +138,7 @@ The exact shares are among all 2^64 possible hashes, so a real array only comes 
 - That real hashes behave like random ones: the share of live elements follows the raised amplitude, dither steps are even, and another key, array or beam gives an unrelated pattern.
 - That 2^-20 is enough for a window in 32-bit floats. It's tested on 1,024-element Blackman and Nuttall windows, and on a Hamming window's center.
 - That dropping whole turns loses nothing else: `trunc` and subtracting it are exact, and no float of 2^52 or more has a fraction. For floats of every size, `phase_of` is compared with a version that works from the float's bits.
-- That the codes form a beam. On one 1,024-element Hamming line with 3-bit shifters, dither costs under 0.5 dB toward the aim, and its lobes are lower than the nearest codes' worst.
+- That the codes form a beam. The figures in "Choosing a rounding" are tested on that one line, with one key and beam.
 - That `steer_element` dithers unless you say otherwise.
 - That the compiler refuses a dither step, or a buffer of them, where codes are wanted.
 - The wording of the errors, and the example above.
