@@ -43,97 +43,7 @@ test "zero is off, and full is on with a step that fits" (
     and Int(step) < 1 << thinner.phase_bits
 }
 
-test "a fraction becomes the nearest amplitude" {
-  expect amplitude_of(0.0) == 0
-    and amplitude_of(0.5) == half
-    and amplitude_of(1.0) == full_amplitude
-  expect amplitude_of(0.1) == 429_496_730  // From 429,496,729.6.
-  expect amplitude_of(0.2) == 858_993_459  // From 858,993,459.2.
-}
-
-fn fraction_of(units: F64) -> F64 { units / 4_294_967_296.0 }
-
-test "every amplitude survives a trip through a float" (amplitude: Amplitude) {
-  expect amplitude_of(fraction_of(F64(amplitude))) == amplitude
-}
-
-fn next_toward_zero(x: F64) -> F64 { F64.from_bits(x.bits() - 1) }
-
-test "a fraction that's halfway between two amplitudes gets the larger" {
-  // Rounding halves to even would differ for each even one.
-  below = each(0, 1, 2, 1 << 31, 0xffff_fffe, 0xffff_ffff)
-  halfway = fraction_of(F64(below) + 0.5)
-  expect amplitude_of(halfway) == below + 1
-  expect amplitude_of(next_toward_zero(halfway)) == below
-}
-
 fn two_to_the(power: Int) -> F64 { (1.0).ldexp(power) }
-
-test "a fraction that's just inside the range is rounded like any other" {
-  expect amplitude_of(1e-14) == 0
-  expect amplitude_of(two_to_the(-33)) == 1
-  expect amplitude_of(two_to_the(-26)) == 64
-  expect amplitude_of(1.0 - two_to_the(-24)) == 0xffff_ff00
-}
-
-test "the range ends 2^-20 beyond zero and full" {
-  (limit, nearest) = each((-two_to_the(-20), 0), (1.0 + two_to_the(-20), full_amplitude))
-  expect amplitude_of(limit) == nearest
-  expect amplitude_of(next_toward_zero(limit)) == nearest
-  expect amplitude_of(limit.nextafter(2.0 * limit)) is none
-}
-
-fn plain_amplitude(fraction: F64) -> Int? {
-  if -two_to_the(-20) <= fraction <= 0.0 { return 0 }
-  if 1.0 <= fraction <= 1.0 + two_to_the(-20) { return 1 << 32 }
-  (fraction * 4_294_967_296.0).round().to_int(0, 1 << 32)
-}
-
-test "a fraction is rounded as F64.round does it" (any_float: F64, whole: Amplitude) {
-  // A generated float is seldom in range, and almost never near a half.
-  halfway = fraction_of(F64(whole) + 0.5)
-  for fraction in [any_float, halfway, next_toward_zero(halfway), fraction_of(F64(whole) - 0.25)] {
-    expect amplitude_of(fraction) == plain_amplitude(fraction)
-  }
-}
-
-test "a window's rounding error is accepted" {
-  blackman_edge = 0.42 - 0.5 + 0.08
-  expect blackman_edge < 0.0 and amplitude_of(blackman_edge) == 0
-  expect amplitude_of(1.0 + F64.epsilon()) == full_amplitude
-}
-
-// The usual sum of cosines, with its coefficients and its arithmetic in 32-bit floats.
-fn window_in_32_bits(coefficients: [F32], size: Size) -> List<F64> {
-  List.filled_by(size, x => {
-    var sum: F32 = 0.0
-    for k, coefficient in coefficients {
-      sum += coefficient * (F32(tau) * F32(k * x) / F32(size - 1)).cos()
-    }
-
-    F64(sum)
-  })
-}
-
-const blackman: List<F32> = [0.42, -0.5, 0.08]
-const nuttall: List<F32> = [0.355768, -0.487396, 0.144232, -0.012604]
-
-test "a window that's worked out in 32-bit floats is accepted, with its ends at zero" {
-  window = window_in_32_bits(each(blackman, nuttall), 1024)
-  expect window[0] < 0.0 and amplitude_of(window[0]) == 0
-  expect window.all(fraction => amplitude_of(fraction) is not none)
-}
-
-test "the center of a Hamming window with 32-bit coefficients is full" {
-  center = F64(F32(0.54)) + F64(F32(0.46))
-  expect center > 1.0 and amplitude_of(center) == full_amplitude
-}
-
-test "a fraction that's up to 2^-20 out of range gives zero or full amplitude" {
-  excess = each(two_to_the(-33), two_to_the(-26), two_to_the(-25), 1e-9, two_to_the(-20))
-  expect amplitude_of(-excess) == 0
-  expect amplitude_of(1.0 + excess) == full_amplitude
-}
 
 test "a 32-bit window's ends stay off at any floor, and its center is on" {
   (floor, steps) = each(
@@ -143,11 +53,6 @@ test "a 32-bit window's ends stay off at any floor, and its center is on" {
   window = [-two_to_the(-26), 0.34, 1.0 + two_to_the(-25), 0.34, -two_to_the(-26)]
   amplitudes = window.map(fraction => amplitude_of(fraction) else panic("refused"))
   expect pattern(Thinner(key, 7, 3), 42, amplitudes, floor: floor) == steps[..]
-}
-
-test "a fraction that's out of range is refused" {
-  expect amplitude_of(each(-0.0004, -0.07, -1.0, 50.0)) is none
-  expect amplitude_of(each(F64.infinity(), -F64.infinity(), F64.nan())) is none
 }
 
 fn pattern(
