@@ -211,34 +211,6 @@ test "another key, array or beam gives an unrelated pattern" {
 
 // The rest test steering.
 
-test "each slope is minus its cosine over the wavelength" {
-  expect slopes_of(0.6, -0.8, 0.0, 10_000.0) == Slopes { x: 0xfffc_115e, y: 0x0005_3e2d }
-  expect slopes_of(0.1875, 0.0, 0.0, 2.0) == Slopes { x: 0xe800_0000 }
-  expect slopes_of(1.0, -1.0, 0.5, 4.0) == Slopes { x: 0xc000_0000, y: 0x4000_0000, z: 0xe000_0000 }
-}
-
-test "a slope is negated before it's rounded" {
-  expect slopes_of(1.0, -1.0, 0.0, 8_589_934_592.0) == Slopes { x: 0, y: 1 }
-}
-
-test "a cosine that isn't from -1 to 1 is refused, on any axis" {
-  bad = each(1.5, 1.0 + F64.epsilon(), -1.0 - F64.epsilon(), F64.infinity(), F64.nan())
-  expect slopes_of(bad, 0.0, 0.0, 1.0) is none
-  expect slopes_of(0.0, bad, 0.0, 1.0) is none
-  expect slopes_of(0.0, 0.0, bad, 1.0) is none
-}
-
-test "a wavelength that isn't finite and above zero is refused" {
-  wavelength = each(0.0, -0.0, -1.0, F64.infinity(), F64.nan())
-  expect slopes_of(each(1.0, 0.0), 0.0, 0.0, wavelength) is none
-}
-
-test "a tiny wavelength is refused only if a quotient overflows" {
-  expect slopes_of(1.0, 0.0, 0.0, 5e-324) is none
-  expect slopes_of(0.0, 0.0, 0.0, 5e-324) == Slopes {}
-  expect slopes_of(1.0, 0.0, 0.0, 1e-300) == Slopes {}
-}
-
 // Steers an element of array 7's beam 42 whose ideal phase is just its calibration.
 fn drive_at(phase_bits: PhaseBits, element: u32, calibration: Phase, rounding: Rounding) -> Drive {
   Thinner(key, 7, phase_bits)

@@ -1,3 +1,6 @@
+// How `phase_of` turns a number of turns into a phase, and `slopes_of` an aim into slopes.
+import thinning { Phase, Slopes, phase_of, slopes_of }
+
 const half_unit = 1.0 / 8_589_934_592.0
 
 test phase_of {
@@ -58,4 +61,32 @@ test "floats at and beside a tie get their exact phase, at every scale" (units: 
       expect phase_of(near) == exact_phase(near)
     }
   }
+}
+
+test "each slope is minus its cosine over the wavelength" {
+  expect slopes_of(0.6, -0.8, 0.0, 10_000.0) == Slopes { x: 0xfffc_115e, y: 0x0005_3e2d }
+  expect slopes_of(0.1875, 0.0, 0.0, 2.0) == Slopes { x: 0xe800_0000 }
+  expect slopes_of(1.0, -1.0, 0.5, 4.0) == Slopes { x: 0xc000_0000, y: 0x4000_0000, z: 0xe000_0000 }
+}
+
+test "a slope is negated before it's rounded" {
+  expect slopes_of(1.0, -1.0, 0.0, 8_589_934_592.0) == Slopes { x: 0, y: 1 }
+}
+
+test "a cosine that isn't from -1 to 1 is refused, on any axis" {
+  bad = each(1.5, 1.0 + F64.epsilon(), -1.0 - F64.epsilon(), F64.infinity(), F64.nan())
+  expect slopes_of(bad, 0.0, 0.0, 1.0) is none
+  expect slopes_of(0.0, bad, 0.0, 1.0) is none
+  expect slopes_of(0.0, 0.0, bad, 1.0) is none
+}
+
+test "a wavelength that isn't finite and above zero is refused" {
+  wavelength = each(0.0, -0.0, -1.0, F64.infinity(), F64.nan())
+  expect slopes_of(each(1.0, 0.0), 0.0, 0.0, wavelength) is none
+}
+
+test "a tiny wavelength is refused only if a quotient overflows" {
+  expect slopes_of(1.0, 0.0, 0.0, 5e-324) is none
+  expect slopes_of(0.0, 0.0, 0.0, 5e-324) == Slopes {}
+  expect slopes_of(1.0, 0.0, 0.0, 1e-300) == Slopes {}
 }
