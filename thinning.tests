@@ -1,7 +1,8 @@
 import math { tau }
-
-const key: [u8; 16] = [0, 1, 2, 3, 4, 5, 6, 7, 8, 9, 10, 11, 12, 13, 14, 15]
-const half: Amplitude = 1 << 31
+import ./tests/samples {
+  Element, eighth, half, highest_hash_element, key, line_of, line_slopes, lowest_hash_element,
+  pattern, steered, unset_drive,
+}
 
 // Array 7's beam 42, at half amplitude with six bits. It was worked out from OpenSSL's SipHash.
 const known_pattern: List<Setting> = [
@@ -55,32 +56,18 @@ test "a 32-bit window's ends stay off at any floor, and its center is on" {
   expect pattern(Thinner(key, 7, 3), 42, amplitudes, floor: floor) == steps[..]
 }
 
-fn pattern(
-  thinner: Thinner,
-  beam: u64,
-  amplitudes: [Amplitude],
-  first_element: u32 = 0,
-  floor: Amplitude = 0,
-) -> List<Setting> {
-  // No test here expects this step, so it shows up if an element is skipped.
-  var settings = List.filled(amplitudes.size, Setting.on(0xdead_beef))
-  thinner.fill_pattern(beam, amplitudes, edit settings, first_element, floor)
-  settings
-}
-
 test "a pattern is the one that another implementation gave" {
   expect pattern(Thinner(key, 7, 6), 42, [half; 12]) == known_pattern
 }
 
-// A search of beam 42's element numbers found these hashes, and OpenSSL confirmed them.
 test "the lowest and highest hashes have the right threshold, in every lane" {
   (element, top_half, step) =
-    each((1_467_113_627, 0, 0xafed_d4b0), (1_592_377_238, 0xffff_ffff, 0xac3c_756f))
+    each((lowest_hash_element, 0, 0xafed_d4b0), (highest_hash_element, 0xffff_ffff, 0xac3c_756f))
   thinner = Thinner(key, 7, 32)
 
   // The last place is the remainder after a whole group of lanes.
   for place in 0..=lanes {
-    first = u32(element - place)
+    first = element - u32(place)
     at_hash = List.filled(lanes + 1, Amplitude(top_half))
     above_hash = List.filled(lanes + 1, Amplitude(top_half + 1))
     expect pattern(thinner, 42, at_hash, first)[place] == :off
@@ -217,9 +204,17 @@ fn drive_at(phase_bits: PhaseBits, element: u32, calibration: Phase, rounding: R
     .steer_element(42, Slopes {}, element, full_amplitude, Position {}, calibration, rounding)
 }
 
-const line_slopes = Slopes { x: 0xe800_0000 }
-const full = full_amplitude
-const line_taper: List<Amplitude> = [0, half, full, full, half, full, full, full]
+const line_taper: List<Amplitude> = [
+  0,
+  half,
+  full_amplitude,
+  full_amplitude,
+  half,
+  full_amplitude,
+  full_amplitude,
+  full_amplitude,
+]
+
 const line_dithered: List<Drive> = [:off, :off, :on(6), :on(6), :on(5), :on(4), :on(4), :on(3)]
 const line_nearest: List<Drive> = [:off, :off, :on(7), :on(6), :on(5), :on(4), :on(4), :on(3)]
 
@@ -250,54 +245,22 @@ test "the farthest positions and steepest slopes give an exact phase" {
   slopes = Slopes { x: 0xffff_ffff, y: 0xffff_fffd, z: 0x4000_0000 }
   position = Position { x: -(1 << 31), y: (1 << 31) - 1, z: -3 }
   expect Thinner(key, 7, phase_bits)
-      .steer_element(42, slopes, 3, full, position, 0x10, each(Rounding.all))
+      .steer_element(42, slopes, 3, full_amplitude, position, 0x10, each(Rounding.all))
     == :on(Code(code))
-}
-
-data Element { amplitude: Amplitude, position: Position, calibration: Phase }
-
-// No test here expects this code, so it shows up if an element is skipped.
-const unset = Drive.on(0xdead_beef)
-
-fn steered(
-  thinner: Thinner,
-  beam: u64,
-  slopes: Slopes,
-  elements: [Element],
-  first_element: u32,
-  rounding: Rounding,
-  floor: Amplitude = 0,
-) -> List<Drive> {
-  amplitudes = elements.map(element => element.amplitude)
-  positions = elements.map(element => element.position)
-  calibrations = elements.map(element => element.calibration)
-  var drives = List.filled(elements.size, unset)
-  thinner.steer(
-    beam,
-    slopes,
-    amplitudes,
-    positions,
-    calibrations,
-    edit drives,
-    first_element,
-    rounding,
-    floor,
-  )
-  drives
 }
 
 test "a line gets its codes whole or in part, dithered by default" {
   thinner = Thinner(key, 7, 3)
   positions = List.filled_by(8, i => Position { x: i32(i) })
   zeros = [Phase(0); 8]
-  var drives = List.filled(8, unset)
+  var drives = List.filled(8, unset_drive)
 
   thinner.steer(42, line_slopes, line_taper, positions, zeros, edit drives)
   expect drives == line_dithered
   thinner.steer(42, line_slopes, line_taper, positions, zeros, edit drives, rounding: :nearest)
   expect drives == line_nearest
 
-  var part = List.filled(3, unset)
+  var part = List.filled(3, unset_drive)
   thinner.steer(42, line_slopes, line_taper[5..], positions[5..], zeros[5..], edit part, 5)
   expect part == [:on(4), :on(4), :on(3)]
 }
@@ -351,17 +314,16 @@ test "each element is steered as a plain version says" (
 }
 
 test "the thresholds for staying on and going up are exact, in every lane" {
-  // Element 1,592,377,238's hash is 0xffff_ffff_ac3c_756f.
   (amplitude, calibration, expected) = each(
     (0xffff_ffff, 0, Drive.off),
-    (full, 0xd61e_3ab7, Drive.on(1)),
-    (full, 0xd61e_3ab8, Drive.on(0)),
+    (full_amplitude, 0xd61e_3ab7, Drive.on(1)),
+    (full_amplitude, 0xd61e_3ab8, Drive.on(0)),
   )
   element = Element { amplitude, position: Position {}, calibration: u32(calibration) }
   elements = List.filled(lanes + 1, element)
 
   for place in 0..=lanes {
-    first = u32(1_592_377_238 - place)
+    first = highest_hash_element - u32(place)
     expect steered(Thinner(key, 7, 1), 42, Slopes {}, elements, first, :dithered)[place] == expected
   }
 }
@@ -371,7 +333,7 @@ fn steer_at_the_end(amplitudes: Size, positions: Size, calibrations: Size, edit 
   Thinner(key, 7, 3).steer(
     42,
     Slopes {},
-    List.filled(amplitudes, full),
+    List.filled(amplitudes, full_amplitude),
     List.filled(positions, Position {}),
     List.filled(calibrations, Phase(0)),
     edit drives,
@@ -382,20 +344,20 @@ fn steer_at_the_end(amplitudes: Size, positions: Size, calibrations: Size, edit 
 test "a list of the wrong size is refused before too many elements, and the buffer left alone" {
   var sizes = [Size(3); 4]
   sizes[each(0..4)] = each(0, 2, 4)
-  var drives = List.filled(sizes[3], unset)
+  var drives = List.filled(sizes[3], unset_drive)
   expect steer_at_the_end(sizes[0], sizes[1], sizes[2], edit drives) fails :sizes_differ
-  expect drives == List.filled(sizes[3], unset)
+  expect drives == List.filled(sizes[3], unset_drive)
 }
 
 test "too many elements to steer are refused, and the buffer left alone" {
-  var drives = List.filled(3, unset)
+  var drives = List.filled(3, unset_drive)
   expect steer_at_the_end(3, 3, 3, edit drives) fails :too_many_elements
-  expect drives == List.filled(3, unset)
+  expect drives == List.filled(3, unset_drive)
 }
 
 test "the last two elements can be steered, and so can none" {
   size: Size = each(2, 0)
-  var drives = List.filled(size, unset)
+  var drives = List.filled(size, unset_drive)
   steer_at_the_end(size, size, size, edit drives)
   expect drives == List.filled(size, Drive.on(0))
 }
@@ -460,12 +422,10 @@ test "1-bit shifters leave a mirror lobe as high as the beam, with either roundi
 
 // The rest test the floor.
 
-const eighth: Amplitude = 1 << 29
-
 const thin_taper: List<Amplitude> = [
   eighth,
   half,
-  full,
+  full_amplitude,
   6 * eighth,
   eighth,
   eighth,
@@ -506,7 +466,7 @@ const floor_cases: List<FloorCase> = [
   no_floor,
   low_floor,
   high_floor,
-  FloorCase { ..high_floor, floor: full },
+  FloorCase { ..high_floor, floor: full_amplitude },
 ]
 
 test "a floor fills in a line's elements one at a time" {
@@ -548,21 +508,20 @@ test "a raised element stays on just below the floor, and not at it" {
 
 test "no floor turns on amplitude zero, though it raises the least amplitude above that" {
   // The top half of this element's hash is 0, so any other amplitude keeps it.
-  lowest: u32 = 1_467_113_627
   thinner = Thinner(key, 7, 3)
-  floor: Amplitude = each(1, half, full)
-  expect thinner.setting(42, lowest, 0, floor) == :off
-  expect thinner.steer_element(42, Slopes {}, lowest, 0, Position {}, 0, each(Rounding.all), floor)
-    == :off
+  floor: Amplitude = each(1, half, full_amplitude)
+  expect thinner.setting(42, lowest_hash_element, 0, floor) == :off
+  expect thinner.steer_element(
+    42,
+    Slopes {},
+    lowest_hash_element,
+    0,
+    Position {},
+    0,
+    each(Rounding.all),
+    floor,
+  ) == :off
   expect thinner.setting(42, 6, 1, floor: half) == :on(4)
-}
-
-fn line_of(taper: [Amplitude]) -> List<Element> {
-  List.filled_by(taper.size, x => Element {
-    amplitude: taper[x],
-    position: Position { x: i32(x) },
-    calibration: 0,
-  })
 }
 
 test "a floor fills in a line, whole or in part" {
@@ -580,14 +539,14 @@ test "a floor fills in a line, whole or in part" {
 test "a switch has no floor unless it's given one, even after one that had" {
   thinner = Thinner(key, 7, 3)
   var settings = List.filled(8, Setting.off)
-  thinner.fill_pattern(42, thin_taper, edit settings, floor: full)
+  thinner.fill_pattern(42, thin_taper, edit settings, floor: full_amplitude)
   thinner.fill_pattern(42, thin_taper, edit settings)
   expect settings == no_floor.steps
 
   positions = List.filled_by(8, i => Position { x: i32(i) })
   zeros = [Phase(0); 8]
-  var drives = List.filled(8, unset)
-  thinner.steer(42, line_slopes, thin_taper, positions, zeros, edit drives, floor: full)
+  var drives = List.filled(8, unset_drive)
+  thinner.steer(42, line_slopes, thin_taper, positions, zeros, edit drives, floor: full_amplitude)
   thinner.steer(42, line_slopes, thin_taper, positions, zeros, edit drives)
   expect drives == no_floor.dithered
 }
@@ -608,7 +567,7 @@ test "with a floor, a buffer of the wrong size is still refused, and left alone"
   expect settings == List.filled(7, Setting.on(1))
 
   positions = List.filled_by(8, i => Position { x: i32(i) })
-  var drives = List.filled(7, unset)
+  var drives = List.filled(7, unset_drive)
   expect thinner.steer(
     42,
     line_slopes,
@@ -618,22 +577,21 @@ test "with a floor, a buffer of the wrong size is still refused, and left alone"
     edit drives,
     floor: 5 * eighth,
   ) fails :sizes_differ
-  expect drives == List.filled(7, unset)
+  expect drives == List.filled(7, unset_drive)
 }
 
 test "the floor's threshold is exact, and amplitude zero stays off, in every lane" {
-  // The top halves of these elements' hashes are 0xffff_ffff and 0.
   (element, amplitude, floor, is_on) = each(
-    (1_592_377_238, 1, 0xffff_ffff, false),
-    (1_592_377_238, 1, 1 << 32, true),
-    (1_592_377_238, 1 << 32, 1, true),
-    (1_467_113_627, 0, 1 << 32, false),
+    (highest_hash_element, 1, 0xffff_ffff, false),
+    (highest_hash_element, 1, 1 << 32, true),
+    (highest_hash_element, 1 << 32, 1, true),
+    (lowest_hash_element, 0, 1 << 32, false),
   )
   thinner = Thinner(key, 7, 3)
   taper = List.filled(lanes + 1, Amplitude(amplitude))
 
   for place in 0..=lanes {
-    first = u32(element - place)
+    first = element - u32(place)
     settings = pattern(thinner, 42, taper, first, floor)
     drives = steered(thinner, 42, line_slopes, line_of(taper), first, :dithered, floor)
     expect (settings[place] is :on(_)) == is_on
