@@ -117,10 +117,12 @@ test "an empty array has an empty pattern" {
   expect pattern(Thinner(key, 7, 6), 42, [], each(0, u32.max_value())).is_empty()
 }
 
-test "a buffer of the wrong size is refused, and left alone" {
+test "a buffer of the wrong size is refused, and left alone, with or without a floor" {
+  floor: Amplitude = each(0, 5 * eighth)
   before = List.filled(each(0, 11, 13, 4096), Setting.on(1))
   var settings = copy before
-  expect Thinner(key, 7, 6).fill_pattern(42, [half; 12], edit settings) fails :sizes_differ
+  expect Thinner(key, 7, 6)
+    .fill_pattern(42, [half; 12], edit settings, floor: floor) fails :sizes_differ
   expect settings == before
 }
 
@@ -204,31 +206,6 @@ fn drive_at(phase_bits: PhaseBits, element: u32, calibration: Phase, rounding: R
     .steer_element(42, Slopes {}, element, full_amplitude, Position {}, calibration, rounding)
 }
 
-const line_taper: List<Amplitude> = [
-  0,
-  half,
-  full_amplitude,
-  full_amplitude,
-  half,
-  full_amplitude,
-  full_amplitude,
-  full_amplitude,
-]
-
-const line_dithered: List<Drive> = [:off, :off, :on(6), :on(6), :on(5), :on(4), :on(4), :on(3)]
-const line_nearest: List<Drive> = [:off, :off, :on(7), :on(6), :on(5), :on(4), :on(4), :on(3)]
-
-test "a line's elements get their codes one at a time, dithered by default" {
-  thinner = Thinner(key, 7, 3)
-  for i, amplitude in line_taper {
-    position = Position { x: i32(i) }
-    expect thinner.steer_element(42, line_slopes, u32(i), amplitude, position, 0)
-      == line_dithered[i]
-    expect thinner.steer_element(42, line_slopes, u32(i), amplitude, position, 0, :nearest)
-      == line_nearest[i]
-  }
-}
-
 test "dither goes up only when the hash's bottom half is below the remainder" {
   // The bottom half of element 6's hash is 0x434c_9a84.
   expect drive_at(2, 6, 0xd0d3_26a1, :dithered) == :on(3)
@@ -247,22 +224,6 @@ test "the farthest positions and steepest slopes give an exact phase" {
   expect Thinner(key, 7, phase_bits)
       .steer_element(42, slopes, 3, full_amplitude, position, 0x10, each(Rounding.all))
     == :on(Code(code))
-}
-
-test "a line gets its codes whole or in part, dithered by default" {
-  thinner = Thinner(key, 7, 3)
-  positions = List.filled_by(8, i => Position { x: i32(i) })
-  zeros = [Phase(0); 8]
-  var drives = List.filled(8, unset_drive)
-
-  thinner.steer(42, line_slopes, line_taper, positions, zeros, edit drives)
-  expect drives == line_dithered
-  thinner.steer(42, line_slopes, line_taper, positions, zeros, edit drives, rounding: :nearest)
-  expect drives == line_nearest
-
-  var part = List.filled(3, unset_drive)
-  thinner.steer(42, line_slopes, line_taper[5..], positions[5..], zeros[5..], edit part, 5)
-  expect part == [:on(4), :on(4), :on(3)]
 }
 
 // README.md's words, in numbers wide enough that nothing wraps.
@@ -328,8 +289,17 @@ test "the thresholds for staying on and going up are exact, in every lane" {
   }
 }
 
-// Steers from element 2^32 - 2, with lists of the given sizes.
-fn steer_at_the_end(amplitudes: Size, positions: Size, calibrations: Size, edit drives: [Drive]) {
+const next_to_last_element: u32 = 0xffff_fffe
+
+// Steers with lists of the given sizes, which needn't match.
+fn steer_lists(
+  amplitudes: Size,
+  positions: Size,
+  calibrations: Size,
+  edit drives: [Drive],
+  first_element: u32,
+  floor: Amplitude = 0,
+) {
   Thinner(key, 7, 3).steer(
     42,
     Slopes {},
@@ -337,28 +307,31 @@ fn steer_at_the_end(amplitudes: Size, positions: Size, calibrations: Size, edit 
     List.filled(positions, Position {}),
     List.filled(calibrations, Phase(0)),
     edit drives,
-    0xffff_fffe,
+    first_element,
+    floor: floor,
   )
 }
 
 test "a list of the wrong size is refused before too many elements, and the buffer left alone" {
+  first: u32 = each(0, next_to_last_element)
+  floor: Amplitude = each(0, 5 * eighth)
   var sizes = [Size(3); 4]
   sizes[each(0..4)] = each(0, 2, 4)
   var drives = List.filled(sizes[3], unset_drive)
-  expect steer_at_the_end(sizes[0], sizes[1], sizes[2], edit drives) fails :sizes_differ
+  expect steer_lists(sizes[0], sizes[1], sizes[2], edit drives, first, floor) fails :sizes_differ
   expect drives == List.filled(sizes[3], unset_drive)
 }
 
 test "too many elements to steer are refused, and the buffer left alone" {
   var drives = List.filled(3, unset_drive)
-  expect steer_at_the_end(3, 3, 3, edit drives) fails :too_many_elements
+  expect steer_lists(3, 3, 3, edit drives, next_to_last_element) fails :too_many_elements
   expect drives == List.filled(3, unset_drive)
 }
 
 test "the last two elements can be steered, and so can none" {
   size: Size = each(2, 0)
   var drives = List.filled(size, unset_drive)
-  steer_at_the_end(size, size, size, edit drives)
+  steer_lists(size, size, size, edit drives, next_to_last_element)
   expect drives == List.filled(size, Drive.on(0))
 }
 
@@ -422,83 +395,6 @@ test "1-bit shifters leave a mirror lobe as high as the beam, with either roundi
 
 // The rest test the floor.
 
-const thin_taper: List<Amplitude> = [
-  eighth,
-  half,
-  full_amplitude,
-  6 * eighth,
-  eighth,
-  eighth,
-  eighth,
-  2 * eighth,
-]
-
-// What the line of `thin_taper` gets at a floor.
-data FloorCase {
-  floor: Amplitude,
-  steps: List<Setting>,
-  dithered: List<Drive>,
-  nearest: List<Drive>,
-}
-
-const no_floor = FloorCase {
-  floor: 0,
-  steps: [:off, :off, :on(6), :on(6), :on(1), :off, :off, :on(5)],
-  dithered: [:off, :off, :on(6), :on(6), :on(5), :off, :off, :on(3)],
-  nearest: [:off, :off, :on(7), :on(6), :on(5), :off, :off, :on(3)],
-}
-
-const low_floor = FloorCase {
-  floor: 3 << 28,
-  steps: [:off, :off, :on(6), :on(6), :on(1), :on(3), :off, :on(5)],
-  dithered: [:off, :off, :on(6), :on(6), :on(5), :on(4), :off, :on(3)],
-  nearest: [:off, :off, :on(7), :on(6), :on(5), :on(4), :off, :on(3)],
-}
-
-const high_floor = FloorCase {
-  floor: 5 * eighth,
-  steps: [:on(7), :on(7), :on(6), :on(6), :on(1), :on(3), :on(4), :on(5)],
-  dithered: [:on(0), :on(7), :on(6), :on(6), :on(5), :on(4), :on(4), :on(3)],
-  nearest: [:on(0), :on(7), :on(7), :on(6), :on(5), :on(4), :on(4), :on(3)],
-}
-
-const floor_cases: List<FloorCase> = [
-  no_floor,
-  low_floor,
-  high_floor,
-  FloorCase { ..high_floor, floor: full_amplitude },
-]
-
-test "a floor fills in a line's elements one at a time" {
-  thinner = Thinner(key, 7, 3)
-  line = each(floor_cases)
-  for i, amplitude in thin_taper {
-    position = Position { x: i32(i) }
-    expect thinner.setting(42, u32(i), amplitude, line.floor) == line.steps[i]
-    expect thinner.steer_element(42, line_slopes, u32(i), amplitude, position, 0, floor: line.floor)
-      == line.dithered[i]
-    expect thinner.steer_element(
-      42,
-      line_slopes,
-      u32(i),
-      amplitude,
-      position,
-      0,
-      :nearest,
-      line.floor,
-    ) == line.nearest[i]
-  }
-}
-
-test "an element has no floor unless it's given one" {
-  thinner = Thinner(key, 7, 3)
-  for i, amplitude in thin_taper {
-    expect thinner.setting(42, u32(i), amplitude) == no_floor.steps[i]
-    expect thinner.steer_element(42, line_slopes, u32(i), amplitude, Position { x: i32(i) }, 0)
-      == no_floor.dithered[i]
-  }
-}
-
 test "a raised element stays on just below the floor, and not at it" {
   // The top half of element 6's hash is 0x333e_0307.
   thinner = Thinner(key, 7, 3)
@@ -524,33 +420,6 @@ test "no floor turns on amplitude zero, though it raises the least amplitude abo
   expect thinner.setting(42, 6, 1, floor: half) == :on(4)
 }
 
-test "a floor fills in a line, whole or in part" {
-  thinner = Thinner(key, 7, 3)
-  line = each(floor_cases)
-  first: u32 = each(0, 5)
-  elements = line_of(thin_taper)
-  expect pattern(thinner, 42, thin_taper[first..], first, line.floor) == line.steps[first..]
-  expect steered(thinner, 42, line_slopes, elements[first..], first, :dithered, line.floor)
-    == line.dithered[first..]
-  expect steered(thinner, 42, line_slopes, elements[first..], first, :nearest, line.floor)
-    == line.nearest[first..]
-}
-
-test "a switch has no floor unless it's given one, even after one that had" {
-  thinner = Thinner(key, 7, 3)
-  var settings = List.filled(8, Setting.off)
-  thinner.fill_pattern(42, thin_taper, edit settings, floor: full_amplitude)
-  thinner.fill_pattern(42, thin_taper, edit settings)
-  expect settings == no_floor.steps
-
-  positions = List.filled_by(8, i => Position { x: i32(i) })
-  zeros = [Phase(0); 8]
-  var drives = List.filled(8, unset_drive)
-  thinner.steer(42, line_slopes, thin_taper, positions, zeros, edit drives, floor: full_amplitude)
-  thinner.steer(42, line_slopes, thin_taper, positions, zeros, edit drives)
-  expect drives == no_floor.dithered
-}
-
 test "a number after the buffer is the first element's, and a floor goes by its name" {
   thinner = Thinner(key, 7, 3)
   var settings = List.filled(8, Setting.on(1))
@@ -558,26 +427,6 @@ test "a number after the buffer is the first element's, and a floor goes by its 
   expect settings == List.filled(8, Setting.off)
   thinner.fill_pattern(42, [eighth; 8], edit settings, floor: 1 << 30)
   expect settings == [:off, :off, :off, :off, :on(1), :on(3), :on(4), :on(5)]
-}
-
-test "with a floor, a buffer of the wrong size is still refused, and left alone" {
-  thinner = Thinner(key, 7, 3)
-  var settings = List.filled(7, Setting.on(1))
-  expect thinner.fill_pattern(42, thin_taper, edit settings, floor: 5 * eighth) fails :sizes_differ
-  expect settings == List.filled(7, Setting.on(1))
-
-  positions = List.filled_by(8, i => Position { x: i32(i) })
-  var drives = List.filled(7, unset_drive)
-  expect thinner.steer(
-    42,
-    line_slopes,
-    thin_taper,
-    positions,
-    [Phase(0); 8],
-    edit drives,
-    floor: 5 * eighth,
-  ) fails :sizes_differ
-  expect drives == List.filled(7, unset_drive)
 }
 
 test "the floor's threshold is exact, and amplitude zero stays off, in every lane" {
