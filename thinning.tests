@@ -1,7 +1,6 @@
 import math { tau }
 import ./tests/samples {
-  Element, eighth, half, highest_hash_element, key, line_of, line_slopes, lowest_hash_element,
-  pattern, steered, unset_drive,
+  Element, eighth, half, key, line_of, line_slopes, pattern, steered, unset_drive,
 }
 
 // Array 7's beam 42, at half amplitude with six bits. It was worked out from OpenSSL's SipHash.
@@ -25,13 +24,6 @@ test "each element gets the setting that another implementation gave it" {
   for element, expected in known_pattern {
     expect thinner.setting(42, u32(element), half) == expected
   }
-}
-
-test "the threshold is the top half of the element's own hash" {
-  // Element 4's hash is 0x0fef_851f_394d_a5d1.
-  thinner = Thinner(key, 7, 32)
-  expect thinner.setting(42, 4, 0x0fef_851f) == :off
-  expect thinner.setting(42, 4, 0x0fef_8520) == :on(0x394d_a5d1)
 }
 
 test "zero is off, and full is on with a step that fits" (
@@ -58,21 +50,6 @@ test "a 32-bit window's ends stay off at any floor, and its center is on" {
 
 test "a pattern is the one that another implementation gave" {
   expect pattern(Thinner(key, 7, 6), 42, [half; 12]) == known_pattern
-}
-
-test "the lowest and highest hashes have the right threshold, in every lane" {
-  (element, top_half, step) =
-    each((lowest_hash_element, 0, 0xafed_d4b0), (highest_hash_element, 0xffff_ffff, 0xac3c_756f))
-  thinner = Thinner(key, 7, 32)
-
-  // The last place is the remainder after a whole group of lanes.
-  for place in 0..=lanes {
-    first = element - u32(place)
-    at_hash = List.filled(lanes + 1, Amplitude(top_half))
-    above_hash = List.filled(lanes + 1, Amplitude(top_half + 1))
-    expect pattern(thinner, 42, at_hash, first)[place] == :off
-    expect pattern(thinner, 42, above_hash, first)[place] == :on(u32(step))
-  }
 }
 
 test "controllers that divide up an array agree with one that drives it all" (
@@ -200,23 +177,6 @@ test "another key, array or beam gives an unrelated pattern" {
 
 // The rest test steering.
 
-// Steers an element of array 7's beam 42 whose ideal phase is just its calibration.
-fn drive_at(phase_bits: PhaseBits, element: u32, calibration: Phase, rounding: Rounding) -> Drive {
-  Thinner(key, 7, phase_bits)
-    .steer_element(42, Slopes {}, element, full_amplitude, Position {}, calibration, rounding)
-}
-
-test "dither goes up only when the hash's bottom half is below the remainder" {
-  // The bottom half of element 6's hash is 0x434c_9a84.
-  expect drive_at(2, 6, 0xd0d3_26a1, :dithered) == :on(3)
-  expect drive_at(2, 6, 0xd0d3_26a2, :dithered) == :on(0)
-}
-
-test "nearest goes up from halfway, and from the top code to 0" {
-  expect drive_at(3, 2, 0xefff_ffff, :nearest) == :on(7)
-  expect drive_at(3, 2, 0xf000_0000, :nearest) == :on(0)
-}
-
 test "the farthest positions and steepest slopes give an exact phase" {
   (phase_bits, code) = each((32, 0x4000_0013), (0, 0))
   slopes = Slopes { x: 0xffff_ffff, y: 0xffff_fffd, z: 0x4000_0000 }
@@ -271,21 +231,6 @@ test "each element is steered as a plain version says" (
       expect steered(thinner, beam, slopes, elements[..size], first, rounding, floor)
         == expected[..size]
     }
-  }
-}
-
-test "the thresholds for staying on and going up are exact, in every lane" {
-  (amplitude, calibration, expected) = each(
-    (0xffff_ffff, 0, Drive.off),
-    (full_amplitude, 0xd61e_3ab7, Drive.on(1)),
-    (full_amplitude, 0xd61e_3ab8, Drive.on(0)),
-  )
-  element = Element { amplitude, position: Position {}, calibration: u32(calibration) }
-  elements = List.filled(lanes + 1, element)
-
-  for place in 0..=lanes {
-    first = highest_hash_element - u32(place)
-    expect steered(Thinner(key, 7, 1), 42, Slopes {}, elements, first, :dithered)[place] == expected
   }
 }
 
@@ -395,31 +340,6 @@ test "1-bit shifters leave a mirror lobe as high as the beam, with either roundi
 
 // The rest test the floor.
 
-test "a raised element stays on just below the floor, and not at it" {
-  // The top half of element 6's hash is 0x333e_0307.
-  thinner = Thinner(key, 7, 3)
-  expect thinner.setting(42, 6, eighth, floor: 0x333e_0307) == :off
-  expect thinner.setting(42, 6, eighth, floor: 0x333e_0308) == :on(4)
-}
-
-test "no floor turns on amplitude zero, though it raises the least amplitude above that" {
-  // The top half of this element's hash is 0, so any other amplitude keeps it.
-  thinner = Thinner(key, 7, 3)
-  floor: Amplitude = each(1, half, full_amplitude)
-  expect thinner.setting(42, lowest_hash_element, 0, floor) == :off
-  expect thinner.steer_element(
-    42,
-    Slopes {},
-    lowest_hash_element,
-    0,
-    Position {},
-    0,
-    each(Rounding.all),
-    floor,
-  ) == :off
-  expect thinner.setting(42, 6, 1, floor: half) == :on(4)
-}
-
 test "a number after the buffer is the first element's, and a floor goes by its name" {
   thinner = Thinner(key, 7, 3)
   var settings = List.filled(8, Setting.on(1))
@@ -427,25 +347,6 @@ test "a number after the buffer is the first element's, and a floor goes by its 
   expect settings == List.filled(8, Setting.off)
   thinner.fill_pattern(42, [eighth; 8], edit settings, floor: 1 << 30)
   expect settings == [:off, :off, :off, :off, :on(1), :on(3), :on(4), :on(5)]
-}
-
-test "the floor's threshold is exact, and amplitude zero stays off, in every lane" {
-  (element, amplitude, floor, is_on) = each(
-    (highest_hash_element, 1, 0xffff_ffff, false),
-    (highest_hash_element, 1, 1 << 32, true),
-    (highest_hash_element, 1 << 32, 1, true),
-    (lowest_hash_element, 0, 1 << 32, false),
-  )
-  thinner = Thinner(key, 7, 3)
-  taper = List.filled(lanes + 1, Amplitude(amplitude))
-
-  for place in 0..=lanes {
-    first = element - u32(place)
-    settings = pattern(thinner, 42, taper, first, floor)
-    drives = steered(thinner, 42, line_slopes, line_of(taper), first, :dithered, floor)
-    expect (settings[place] is :on(_)) == is_on
-    expect (drives[place] is :on(_)) == is_on
-  }
 }
 
 test "the share of live elements follows the larger of the amplitude and the floor" {

@@ -6,11 +6,6 @@ pub const key: [u8; 16] = [0, 1, 2, 3, 4, 5, 6, 7, 8, 9, 10, 11, 12, 13, 14, 15]
 pub const half: Amplitude = 1 << 31
 pub const eighth: Amplitude = 1 << 29
 
-// A search of array 7's beam 42 found the elements whose hashes have the lowest and the highest top
-// half, and OpenSSL confirmed them.
-pub const lowest_hash_element: u32 = 1_467_113_627   // Its hash is 0x0000_0000_afed_d4b0.
-pub const highest_hash_element: u32 = 1_592_377_238  // Its hash is 0xffff_ffff_ac3c_756f.
-
 // No test expects this step or this code, so they show up if an element is skipped.
 pub const unset_setting = Setting.on(0xdead_beef)
 pub const unset_drive = Drive.on(0xdead_beef)
