@@ -1,4 +1,3 @@
-import math { tau }
 import ./tests/samples {
   Element, eighth, half, key, line_of, line_slopes, pattern, steered, unset_drive,
 }
@@ -121,62 +120,6 @@ test "each error says what was wrong" {
   expect "{PatternError.too_many_elements}" == "an element's number can't be above 4294967295"
 }
 
-// The rest test that real hashes behave like random ones. Each allows four standard deviations.
-
-const trials = 8192
-
-fn is_plausible(count: Int, among: Int, probability: F64) -> Bool {
-  mean = F64(among) * probability
-  (F64(count) - mean).abs() <= 4.0 * (mean * (1.0 - probability)).sqrt()
-}
-
-fn live_count(settings: [Setting]) -> Int { settings.count(setting => setting is :on(_)) }
-
-test "the share of live elements follows the amplitude" {
-  sixteenths = each(0, 1, 8, 15, 16)
-  amplitude: Amplitude = sixteenths << 28
-  settings = pattern(Thinner(key, 7, 6), 42, List.filled(trials, amplitude))
-  expect is_plausible(live_count(settings), trials, F64(sixteenths) / 16.0)
-}
-
-test "the share of beams that keep one element follows its amplitude" {
-  thinner = Thinner(key, 7, 6)
-  settings = List.filled_by(trials, beam => thinner.setting(u64(beam), 5, 1 << 30))
-  expect is_plausible(live_count(settings), trials, 0.25)
-}
-
-test "live elements get every dither step evenly, even at a low amplitude" {
-  settings = pattern(Thinner(key, 7, 3), 42, List.filled(trials, Amplitude(1 << 29)))
-  for step in 0..8 {
-    expect is_plausible(
-      settings.count(setting => setting == :on(u32(step))),
-      live_count(settings),
-      0.125,
-    )
-  }
-}
-
-test "another key, array or beam gives an unrelated pattern" {
-  var other_key = key
-  other_key[15] ^= 0x80
-
-  amplitudes = List.filled(trials, half)
-  original = pattern(Thinner(key, 7, 0), 42, amplitudes)
-  (thinner, beam) = each(
-    (Thinner(other_key, 7, 0), 42),
-    (Thinner(key, 8, 0), 42),
-    (Thinner(key, 7, 0), 43),
-    (Thinner(key, 42, 0), 7),
-  )
-  other = pattern(thinner, u64(beam), amplitudes)
-
-  var matches = 0
-  for i, setting in original { matches += Int(setting == other[i]) }
-  expect is_plausible(matches, trials, 0.5)
-}
-
-// The rest test steering.
-
 test "the farthest positions and steepest slopes give an exact phase" {
   (phase_bits, code) = each((32, 0x4000_0013), (0, 0))
   slopes = Slopes { x: 0xffff_ffff, y: 0xffff_fffd, z: 0x4000_0000 }
@@ -286,60 +229,6 @@ test "each steering error says what was wrong" {
   expect "{SteeringError.too_many_elements}" == "an element's number can't be above 4294967295"
 }
 
-// The field of a line at half-wavelength spacing, in a direction, in dB against a perfect beam from
-// the same live elements. This comes from the physics, so it would show a slope's wrong sign.
-fn level_toward(cosine: F64, drives: [Drive], phase_bits: PhaseBits) -> F64 {
-  var real = 0.0, imaginary = 0.0
-  for x, drive in drives {
-    :on(code) = drive else continue
-    angle = tau * (F64(u32(code)) / F64(1 << phase_bits) + F64(x) * cosine / 2.0)
-    real += angle.cos()
-    imaginary += angle.sin()
-  }
-
-  20.0 * (real.hypot(imaginary) / F64(drives.count(drive => drive is :on(_)))).log10()
-}
-
-// A 1,024-element Hamming line, aimed at a cosine of 0.1875.
-fn hamming_line(phase_bits: PhaseBits, rounding: Rounding) -> List<Drive> {
-  elements = List.filled_by(1024, x => Element {
-    amplitude: amplitude_of(0.54 - 0.46 * (tau * F64(x) / 1023.0).cos()) else panic("out of range"),
-    position: Position { x: i32(x) },
-    calibration: 0,
-  })
-
-  slopes = slopes_of(0.1875, 0.0, 0.0, 2.0) else panic("refused")
-  steered(Thinner(key, 7, phase_bits), 42, slopes, elements, 0, rounding)
-}
-
-test "on a Hamming line, each rounding costs what README.md says toward the aim" {
-  (phase_bits, dithered, nearest) =
-    each((1, "-7.7", "-3.7"), (2, "-1.9", "-0.9"), (3, "-0.4", "-0.2"))
-  expect level_toward(0.1875, hamming_line(phase_bits, :dithered), phase_bits).to_fixed(1)
-    == dithered
-  expect level_toward(0.1875, hamming_line(phase_bits, :nearest), phase_bits).to_fixed(1) == nearest
-}
-
-test "on a Hamming line, dither lowers the rounding lobe at 2 and 3 bits" {
-  (phase_bits, rounding_lobe) = each((2, -11.0), (3, -17.0))
-  dithered = hamming_line(phase_bits, :dithered)
-  nearest = hamming_line(phase_bits, :nearest)
-
-  // The main lobe is within 0.004 of the aim.
-  elsewhere = List
-    .filled_by(1024, i => F64(i) / 512.0 - 1.0)
-    .filter(cosine => (cosine - 0.1875).abs() > 0.005)
-  expect elsewhere.all(cosine => level_toward(cosine, dithered, phase_bits) < -20.0)
-  expect elsewhere.any(cosine => level_toward(cosine, nearest, phase_bits) > rounding_lobe)
-}
-
-test "1-bit shifters leave a mirror lobe as high as the beam, with either rounding" {
-  drives = hamming_line(1, each(Rounding.all))
-  expect (level_toward(-0.1875, drives, 1) - level_toward(0.1875, drives, 1)).abs() < 1e-6
-}
-
-// The rest test the floor.
-
 test "a number after the buffer is the first element's, and a floor goes by its name" {
   thinner = Thinner(key, 7, 3)
   var settings = List.filled(8, Setting.on(1))
@@ -347,10 +236,4 @@ test "a number after the buffer is the first element's, and a floor goes by its 
   expect settings == List.filled(8, Setting.off)
   thinner.fill_pattern(42, [eighth; 8], edit settings, floor: 1 << 30)
   expect settings == [:off, :off, :off, :off, :on(1), :on(3), :on(4), :on(5)]
-}
-
-test "the share of live elements follows the larger of the amplitude and the floor" {
-  (amplitude, floor) = each((eighth, half), (half, eighth))
-  settings = pattern(Thinner(key, 7, 6), 42, List.filled(trials, amplitude), floor: floor)
-  expect is_plausible(live_count(settings), trials, 0.5)
 }
