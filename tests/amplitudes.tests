@@ -1,6 +1,7 @@
 // How `amplitude_of` turns a taper's fractions into amplitudes.
 import math { tau }
-import thinning { Amplitude, amplitude_of, full_amplitude }
+import thinning { Amplitude, Setting, Thinner, amplitude_of, full_amplitude }
+import ./samples { key, pattern }
 
 fn two_to_the(power: Int) -> F64 { (1.0).ldexp(power) }
 
@@ -94,4 +95,14 @@ test "the center of a Hamming window with 32-bit coefficients is full" {
 test "the end of a Blackman window in 64-bit floats is zero" {
   end = 0.42 - 0.5 + 0.08
   expect end < 0.0 and amplitude_of(end) == 0
+}
+
+test "a 32-bit window's ends stay off at any floor, and its center is on" {
+  (floor, steps) = each(
+    (0, [Setting.off, :off, :on(6), :off, :off]),
+    (full_amplitude, [Setting.off, :on(7), :on(6), :on(6), :off]),
+  )
+  window = [-two_to_the(-26), 0.34, 1.0 + two_to_the(-25), 0.34, -two_to_the(-26)]
+  amplitudes = window.map(fraction => amplitude_of(fraction) else panic("refused"))
+  expect pattern(Thinner(key, 7, 3), 42, amplitudes, floor: floor) == steps[..]
 }
