@@ -7,6 +7,11 @@ fn two_to_the(power: Int) -> F64 { (1.0).ldexp(power) }
 
 fn fraction_of(units: F64) -> F64 { units / 4_294_967_296.0 }
 
+test "an amplitude is from 0 to 2^32" {
+  expect Amplitude.of(0) == 0 and Amplitude.of(1 << 32) == full_amplitude
+  expect Amplitude.of(each(-1, (1 << 32) + 1)) is none
+}
+
 test "a fraction from 0 to 1 becomes the nearest amplitude" {
   (fraction, amplitude) = each(
     (0.0, 0),
@@ -105,4 +110,12 @@ test "a 32-bit window's ends stay off at any floor, and its center is on" {
   window = [-two_to_the(-26), 0.34, 1.0 + two_to_the(-25), 0.34, -two_to_the(-26)]
   amplitudes = window.map(fraction => amplitude_of(fraction) else panic("refused"))
   expect pattern(Thinner(key, 7, 3), 42, amplitudes, floor: floor) == steps[..]
+}
+
+test "a floor raises a window's end that's just above zero, but not one that rounds to zero" {
+  ends = [two_to_the(-26), -0.0, -two_to_the(-26), two_to_the(-34)]
+  amplitudes = ends.map(fraction => amplitude_of(fraction) else panic("refused"))
+  thinner = Thinner(key, 7, 3)
+  expect pattern(thinner, 42, amplitudes) == [:off, :off, :off, :off]
+  expect pattern(thinner, 42, amplitudes, floor: full_amplitude) == [:on(7), :off, :off, :off]
 }

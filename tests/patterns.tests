@@ -1,5 +1,5 @@
 // The settings that `setting` and `fill_pattern` give, and the calls that `fill_pattern` refuses.
-import thinning { Amplitude, PatternError, Setting, Thinner, full_amplitude }
+import thinning { Amplitude, PatternError, PhaseBits, Setting, Thinner, full_amplitude }
 import ./samples { eighth, half, key, pattern }
 
 // Array 7's beam 42, at half amplitude with six bits. It was worked out from OpenSSL's SipHash.
@@ -23,6 +23,11 @@ test "each element gets the setting that another implementation gave it" {
   for element, expected in known_pattern {
     expect thinner.setting(42, u32(element), half) == expected
   }
+}
+
+test "a phase shifter has from 0 to 32 bits" {
+  expect PhaseBits.of(0) == 0 and PhaseBits.of(32) == 32
+  expect PhaseBits.of(each(-1, 33)) is none
 }
 
 test "zero is off, and full is on with a step that fits" (
@@ -70,6 +75,13 @@ test "a pattern has each element's own setting" (
   }
 }
 
+test "filling part of a buffer leaves the rest alone" {
+  var settings = List.filled(13, Setting.off)
+  Thinner(key, 7, 3).fill_pattern(42, [full_amplitude; 9], edit settings[2..11], 2)
+  expect settings[..2] == [:off, :off] and settings[11..] == [:off, :off]
+  expect settings[2..11] == [6, 6, 1, 3, 4, 5, 3, 2, 5].map(step => Setting.on(u32(step)))
+}
+
 test "coming back to a beam restores its pattern" {
   thinner = Thinner(key, 7, 6)
   var settings = [Setting.off; 12]
@@ -104,6 +116,13 @@ test "element numbers reach the largest u32, and don't wrap around" {
   beam = u64.max_value()
   expect pattern(thinner, beam, [full_amplitude; 16], 0xffff_fff0).last() == :on(0xe22b_f727)
   expect pattern(thinner, beam, [full_amplitude; 16], 0xffff_fff1) fails :too_many_elements
+}
+
+test "too many elements are refused, and the buffer left alone" {
+  var settings = List.filled(3, Setting.on(1))
+  expect Thinner(key, 7, 3)
+    .fill_pattern(42, [half; 3], edit settings, 0xffff_fffe) fails :too_many_elements
+  expect settings == List.filled(3, Setting.on(1))
 }
 
 test "a call with both faults is refused for its sizes" {

@@ -2,9 +2,34 @@
 import siphash
 import thinning {
   Amplitude, Code, Drive, Phase, PhaseBits, Position, Rounding, Slopes, SteeringError, Thinner,
-  full_amplitude,
+  full_amplitude, phase_of, slopes_of,
 }
-import ./samples { Element, eighth, key, steered, unset_drive }
+import ./samples { Element, eighth, half, key, line_of, steered, unset_drive }
+
+test "aiming a line elsewhere changes its codes, and keeps the same elements on" {
+  (cosine, codes) = each(
+    (0.1875, [Drive.on(5), :on(4), :on(4), :on(3), :on(2)]),
+    (-0.5, [Drive.on(0), :on(2), :on(4), :on(6), :on(0)]),
+  )
+  slopes = slopes_of(cosine, 0.0, 0.0, 2.0) else panic("refused")
+  drives = steered(Thinner(key, 7, 3), 42, slopes, line_of([half; 12]), 0, :dithered)
+  expect drives == List.filled(4, Drive.off) + codes[..] + List.filled(3, Drive.off)
+}
+
+test "a tilted, calibrated grid with a floor gets its codes, and its zero stays off" {
+  (rounding, expected) = each(
+    (Rounding.dithered, [Drive.off, :on(15), :off, :on(6), :off, :on(15), :on(9), :off, :on(3)]),
+    (Rounding.nearest, [Drive.off, :on(15), :off, :on(6), :off, :on(15), :on(10), :off, :on(3)]),
+  )
+  grid = List.filled_by(9, i => Element {
+    amplitude: if i == 4 { 0 } else { eighth },
+    position: Position { x: i32(15 * (i % 3 - 1)), y: i32(15 * (i / 3 - 1)), z: i32(i) },
+    calibration: phase_of(F64(i) / 16.0) else panic("refused"),
+  })
+
+  slopes = slopes_of(0.5, -0.25, 0.75, 30.0) else panic("refused")
+  expect steered(Thinner(key, 7, 4), 42, slopes, grid, 100, rounding, 6 * eighth) == expected[..]
+}
 
 test "the farthest positions and steepest slopes give an exact phase" {
   (phase_bits, code) = each((32, 0x4000_0013), (0, 0))
