@@ -1,8 +1,14 @@
 // How an element's ideal phase and its hash decide its shifter code. The hash's top half only says
 // whether the element stays on, so dithering by its bottom half keeps the amplitude out of the aim.
 
-import ./phases { Phase, Slopes }
 import ./rule { Amplitude, PhaseBits }
+
+// A phase in units of 2^-32 of a turn. It's a whole number, so that every controller adds phases up
+// alike.
+pub type Phase = u32
+
+// A beam's phase per unit of distance along each axis.
+pub data Slopes { x: Phase = 0, y: Phase = 0, z: Phase = 0 }
 
 pub data Position { x: i32 = 0, y: i32 = 0, z: i32 = 0 }
 

@@ -5,8 +5,8 @@ pub module
 
 must not panic
 
+import ./floats
 import ./hashing { BeamHasher }
-import ./phases
 import ./rule
 import ./steering
 
@@ -22,42 +22,15 @@ pub type Setting = rule.Setting
 // This is 2^32, and not 0xffff_ffff.
 pub const full_amplitude: Amplitude = rule.full_amplitude
 
-// 2^-20, which covers the rounding error of a window that's worked out in 32-bit floats.
-const rounding_allowance = 1.0 / 1_048_576.0
-
 // Returns the amplitude nearest to a fraction from 0 to 1, or the larger of two that are equally
 // near. A window's formula can miss 0 or 1 by a rounding error, so a fraction that's up to 2^-20
 // out of range gives zero or full amplitude. Returns none for any other, or for NaN, since thinning
 // can't give a taper that really goes negative or above 1.
 pub fn amplitude_of(fraction: F64) -> Amplitude? {
-  // The fraction in units of 2^-33. Multiplying by a power of two doesn't round.
-  spec half_units = fraction * 8_589_934_592.0
-
-  // The limits are written out, so that they don't follow a slip in the code's.
-  claim (result is not none) == (-1.0 / 1_048_576.0 <= fraction <= 1.0 + 1.0 / 1_048_576.0)
-  claim if result is some(amplitude) {
-    if fraction <= 0.0 {
-      amplitude == 0
-    } else if fraction >= 1.0 {
-      amplitude == 1 << 32
-    } else {
-      F64(2 * amplitude - 1) <= half_units < F64(2 * amplitude + 1)
-    }
-  }
-
-  // A valid taper is never refused, and its ends stay always off and always on.
-  claim if 0.0 <= fraction <= 1.0 { result is not none }
-  claim if fraction == 0.0 { result == 0 }
-  claim if fraction == 1.0 { result == full_amplitude }
+  claim result == floats.amplitude_of(fraction)
   claim never panics
 
-  if not -rounding_allowance <= fraction <= 1.0 + rounding_allowance { return none }
-  if fraction <= 0.0 { return 0 }
-  if fraction >= 1.0 { return full_amplitude }
-
-  // This rounds in whole numbers, because the prover doesn't know which way `round` takes a half.
-  halves = try (fraction * 8_589_934_592.0).to_int(0, 2 * full_amplitude)
-  (halves + 1) / 2
+  floats.amplitude_of(fraction)
 }
 
 // Rounding never turns a taper's slope around.
@@ -65,24 +38,24 @@ pub proof fn amplitudes_keep_their_order(lower: F64, higher: F64) {
   require lower <= higher
   claim if amplitude_of(lower) is some(low) and amplitude_of(higher) is some(high) { low <= high }
 
-  prove lower * 8_589_934_592.0 <= higher * 8_589_934_592.0
+  prove lower * F64(1 << 33) <= higher * F64(1 << 33)
 }
 
 // A phase in units of 2^-32 of a turn, which is any u32.
-pub type Phase = phases.Phase
+pub type Phase = steering.Phase
 
 // Returns the phase nearest to a number of turns, or the larger of two that are equally near, and
 // then drops whole turns. Returns none for NaN or an infinity.
 pub fn phase_of(turns: F64) -> Phase? {
-  claim result == phases.phase_of(turns)
+  claim result == floats.phase_of(turns)
   claim never allocates
   claim never frees
 
-  phases.phase_of(turns)
+  floats.phase_of(turns)
 }
 
 // A beam's aim: `x`, `y` and `z` are its phase per unit of distance along each axis.
-pub type Slopes = phases.Slopes
+pub type Slopes = steering.Slopes
 
 // Returns the slopes that aim a beam along three direction cosines, which needn't have length 1.
 // The wavelength is in the positions' unit. Returns none if a cosine isn't from -1 to 1, if the
@@ -105,9 +78,9 @@ pub fn slopes_of(cosine_x: F64, cosine_y: F64, cosine_z: F64, wavelength: F64) -
   claim never frees
 
   Slopes {
-    x: try phases.slope_of(cosine_x, wavelength),
-    y: try phases.slope_of(cosine_y, wavelength),
-    z: try phases.slope_of(cosine_z, wavelength),
+    x: try floats.slope_of(cosine_x, wavelength),
+    y: try floats.slope_of(cosine_y, wavelength),
+    z: try floats.slope_of(cosine_z, wavelength),
   }
 }
 
