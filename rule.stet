@@ -21,13 +21,14 @@ pub inline fn raise(amplitude: Amplitude, floor: Amplitude) -> Amplitude {
   if amplitude == 0 { 0 } else { max(amplitude, floor) }
 }
 
-pub inline fn decide(hash: u64, amplitude: Amplitude, phase_bits: PhaseBits) -> Setting {
-  claim (result is :on(_)) == (hash / 0x1_0000_0000 < amplitude)
+// `raised` is the amplitude that `raise` gives.
+pub inline fn setting_for(hash: u64, raised: Amplitude, phase_bits: PhaseBits) -> Setting {
+  claim (result is :on(_)) == (hash / 0x1_0000_0000 < raised)
   claim if result is :on(step) { step == hash % (1 << phase_bits) }
-  claim is_safe(result, amplitude, phase_bits)
+  claim is_safe(result, raised, phase_bits)
 
   step = u32.wrap(hash) & u32((1 << phase_bits) - 1)
-  if Int(hash >> 32) < amplitude { :on(step) } else { :off }
+  if Int(hash >> 32) < raised { :on(step) } else { :off }
 }
 
 // What the hardware relies on, whatever the hash is.
@@ -39,27 +40,26 @@ pub spec fn is_safe(setting: Setting, amplitude: Amplitude, phase_bits: PhaseBit
 }
 
 // Counts the hashes that keep an element, among those below `end`.
-spec fn keeping_hashes(end: Int, amplitude: Amplitude, phase_bits: PhaseBits) -> Int {
+spec fn keeping_hashes(end: Int, raised: Amplitude, phase_bits: PhaseBits) -> Int {
   require 0 <= end <= 0x1_0000_0000 * 0x1_0000_0000
   decreases end
 
   if end == 0 { return 0 }
-  keeping_hashes(end - 1, amplitude, phase_bits)
-    + Int(decide(u64(end - 1), amplitude, phase_bits) is :on(_))
+  keeping_hashes(end - 1, raised, phase_bits)
+    + Int(setting_for(u64(end - 1), raised, phase_bits) is :on(_))
 }
 
-// Of all 2^64 hashes, the share that keep an element is exactly amplitude / 2^32.
-pub proof fn keep_fraction_is_exact(amplitude: Amplitude, phase_bits: PhaseBits) {
-  claim keeping_hashes(0x1_0000_0000 * 0x1_0000_0000, amplitude, phase_bits)
-    == amplitude * 0x1_0000_0000
+// Of all 2^64 hashes, the share that keep an element is exactly raised / 2^32.
+pub proof fn keep_fraction_is_exact(raised: Amplitude, phase_bits: PhaseBits) {
+  claim keeping_hashes(0x1_0000_0000 * 0x1_0000_0000, raised, phase_bits) == raised * 0x1_0000_0000
 
-  keeping_hashes_come_first(0x1_0000_0000 * 0x1_0000_0000, amplitude, phase_bits)
+  keeping_hashes_come_first(0x1_0000_0000 * 0x1_0000_0000, raised, phase_bits)
 }
 
-proof fn keeping_hashes_come_first(end: Int, amplitude: Amplitude, phase_bits: PhaseBits) {
+proof fn keeping_hashes_come_first(end: Int, raised: Amplitude, phase_bits: PhaseBits) {
   require 0 <= end <= 0x1_0000_0000 * 0x1_0000_0000
   decreases end
-  claim keeping_hashes(end, amplitude, phase_bits) == min(end, amplitude * 0x1_0000_0000)
+  claim keeping_hashes(end, raised, phase_bits) == min(end, raised * 0x1_0000_0000)
 
-  if end > 0 { keeping_hashes_come_first(end - 1, amplitude, phase_bits) }
+  if end > 0 { keeping_hashes_come_first(end - 1, raised, phase_bits) }
 }

@@ -35,20 +35,21 @@ pub inline fn ideal_phase(slopes: Slopes, position: Position, calibration: Phase
     +% u32.wrap(Int(position.z) * Int(slopes.z))
 }
 
-pub inline fn decide(
+// `raised` is the amplitude that `rule.raise` gives.
+pub inline fn drive_for(
   hash: u64,
-  amplitude: Amplitude,
+  raised: Amplitude,
   phase_bits: PhaseBits,
   ideal: Phase,
   rounding: Rounding,
 ) -> Drive {
-  claim (result is :on(_)) == (rule.decide(hash, amplitude, phase_bits) is :on(_))
+  claim (result is :on(_)) == (rule.setting_for(hash, raised, phase_bits) is :on(_))
   claim if result is :on(code) {
     Int(code) == published_code(hash, phase_bits, ideal, rounding)
   }
 
   code = round_phase(hash, phase_bits, ideal, rounding)
-  if rule.decide(hash, amplitude, phase_bits) is :on(_) { :on(code) } else { :off }
+  if rule.setting_for(hash, raised, phase_bits) is :on(_) { :on(code) } else { :off }
 }
 
 inline fn round_phase(hash: u64, phase_bits: PhaseBits, ideal: Phase, rounding: Rounding) -> Code {
@@ -84,20 +85,20 @@ spec fn distance(code: Code, phase: Phase, phase_bits: PhaseBits) -> Int {
 // less than one gap from the ideal phase, or at most half a gap when it's the nearest.
 pub proof fn codes_stay_on_aim(
   hash: u64,
-  amplitude: Amplitude,
+  raised: Amplitude,
   phase_bits: PhaseBits,
   ideal: Phase,
   rounding: Rounding,
 ) {
-  claim if decide(hash, amplitude, phase_bits, ideal, rounding) is :on(code) {
+  claim if drive_for(hash, raised, phase_bits, ideal, rounding) is :on(code) {
     Int(code) < 1 << phase_bits
   }
 
-  claim if decide(hash, amplitude, phase_bits, ideal, rounding) is :on(code) {
+  claim if drive_for(hash, raised, phase_bits, ideal, rounding) is :on(code) {
     distance(code, ideal, phase_bits) < turn
   }
 
-  claim if decide(hash, amplitude, phase_bits, ideal, :nearest) is :on(code) {
+  claim if drive_for(hash, raised, phase_bits, ideal, :nearest) is :on(code) {
     distance(code, ideal, phase_bits) <= turn / 2
   }
 }
@@ -106,7 +107,7 @@ pub proof fn codes_stay_on_aim(
 spec fn hashes_giving(
   drive: Drive,
   end: Int,
-  amplitude: Amplitude,
+  raised: Amplitude,
   phase_bits: PhaseBits,
   ideal: Phase,
 ) -> Int {
@@ -114,14 +115,14 @@ spec fn hashes_giving(
   decreases end
 
   if end == 0 { return 0 }
-  hashes_giving(drive, end - 1, amplitude, phase_bits, ideal)
-    + Int(decide(u64(end - 1), amplitude, phase_bits, ideal, :dithered) == drive)
+  hashes_giving(drive, end - 1, raised, phase_bits, ideal)
+    + Int(drive_for(u64(end - 1), raised, phase_bits, ideal, :dithered) == drive)
 }
 
-// Of all 2^64 hashes, amplitude * 2^32 keep an element. Exactly remainder / 2^32 of those give the
+// Of all 2^64 hashes, raised * 2^32 keep an element. Exactly remainder / 2^32 of those give the
 // upper code, and the rest give the lower. With 0 bits, the two are the same code.
 pub proof fn dither_is_unbiased(
-  amplitude: Amplitude,
+  raised: Amplitude,
   phase_bits: PhaseBits,
   ideal: Phase,
   lower: Code,
@@ -133,19 +134,18 @@ pub proof fn dither_is_unbiased(
   require Int(lower) == (ideal << phase_bits) / turn,
     Int(upper) == (Int(lower) + 1) % (1 << phase_bits)
 
-  claim hashes_giving(:on(upper), turn * turn, amplitude, phase_bits, ideal)
-    == amplitude * remainder
-  claim hashes_giving(:on(lower), turn * turn, amplitude, phase_bits, ideal)
-    == amplitude * (turn - remainder)
+  claim hashes_giving(:on(upper), turn * turn, raised, phase_bits, ideal) == raised * remainder
+  claim hashes_giving(:on(lower), turn * turn, raised, phase_bits, ideal)
+    == raised * (turn - remainder)
 
-  count_by_halves(turn, 0, amplitude, phase_bits, ideal, lower, upper)
+  count_by_halves(turn, 0, raised, phase_bits, ideal, lower, upper)
 }
 
 // The same counts, among the hashes below the one with these top and bottom halves.
 proof fn count_by_halves(
   top: Int,
   bottom: Int,
-  amplitude: Amplitude,
+  raised: Amplitude,
   phase_bits: PhaseBits,
   ideal: Phase,
   lower: Code,
@@ -153,10 +153,10 @@ proof fn count_by_halves(
 ) {
   spec remainder = (ideal << phase_bits) % turn
   spec end = top * turn + bottom
-  spec going_up = if top < amplitude {
+  spec going_up = if top < raised {
     top * remainder + min(bottom, remainder)
   } else {
-    amplitude * remainder
+    raised * remainder
   }
 
   require 0 <= top, 0 <= bottom <= turn, end <= turn * turn
@@ -165,13 +165,13 @@ proof fn count_by_halves(
     Int(upper) == (Int(lower) + 1) % (1 << phase_bits)
   decreases end + top
 
-  claim hashes_giving(:on(upper), end, amplitude, phase_bits, ideal) == going_up
-  claim hashes_giving(:on(lower), end, amplitude, phase_bits, ideal)
-    == min(end, amplitude * turn) - going_up
+  claim hashes_giving(:on(upper), end, raised, phase_bits, ideal) == going_up
+  claim hashes_giving(:on(lower), end, raised, phase_bits, ideal)
+    == min(end, raised * turn) - going_up
 
   if bottom > 0 {
-    count_by_halves(top, bottom - 1, amplitude, phase_bits, ideal, lower, upper)
+    count_by_halves(top, bottom - 1, raised, phase_bits, ideal, lower, upper)
   } else if top > 0 {
-    count_by_halves(top - 1, turn, amplitude, phase_bits, ideal, lower, upper)
+    count_by_halves(top - 1, turn, raised, phase_bits, ideal, lower, upper)
   }
 }

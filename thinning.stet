@@ -104,7 +104,7 @@ pub fn Thinner.setting(
 ) -> Setting uses nothing {
   spec hash = hashing.published_hash(@key, @array_id, beam, element)
 
-  claim result == rule.decide(hash, rule.raise(amplitude, floor), @phase_bits)
+  claim result == rule.setting_for(hash, rule.raise(amplitude, floor), @phase_bits)
   claim rule.is_safe(result, amplitude, @phase_bits)
   claim never allocates
   claim never frees
@@ -112,7 +112,7 @@ pub fn Thinner.setting(
   claim terminates
 
   raised = rule.raise(amplitude, floor)
-  rule.decide(hashing.element_hash(@key, @array_id, beam, element), raised, @phase_bits)
+  rule.setting_for(hashing.element_hash(@key, @array_id, beam, element), raised, @phase_bits)
 }
 
 // Raising an element's amplitude never turns it off, or changes its dither.
@@ -229,11 +229,12 @@ simd fn fill_settings(
     // A floor of zero raises nothing, and skipping it saves up to a fifth of a switch's time.
     if floor == 0 {
       for k in 0..lanes {
-        settings[at + k] = rule.decide(hashes[k], amplitudes[at + k], phase_bits)
+        settings[at + k] = rule.setting_for(hashes[k], amplitudes[at + k], phase_bits)
       }
     } else {
       for k in 0..lanes {
-        settings[at + k] = rule.decide(hashes[k], rule.raise(amplitudes[at + k], floor), phase_bits)
+        settings[at + k] =
+          rule.setting_for(hashes[k], rule.raise(amplitudes[at + k], floor), phase_bits)
       }
     }
 
@@ -242,7 +243,7 @@ simd fn fill_settings(
 
   for i in at..amplitudes.size {
     hash = hasher.hash(u32(Int(first_element) + i))
-    settings[i] = rule.decide(hash, rule.raise(amplitudes[i], floor), phase_bits)
+    settings[i] = rule.setting_for(hash, rule.raise(amplitudes[i], floor), phase_bits)
   }
 }
 
@@ -256,7 +257,7 @@ spec fn fast_setting(
 ) -> Setting {
   require 0 <= element < 1 << 32
 
-  rule.decide(hasher.hash(u32(element)), rule.raise(amplitude, floor), phase_bits)
+  rule.setting_for(hasher.hash(u32(element)), rule.raise(amplitude, floor), phase_bits)
 }
 
 // An element's `x`, `y` and `z`, in a unit of your choice.
@@ -285,7 +286,7 @@ pub fn Thinner.steer_element(
 ) -> Drive uses nothing {
   spec hash = hashing.published_hash(@key, @array_id, beam, element)
 
-  claim result == steering.decide(
+  claim result == steering.drive_for(
     hash,
     rule.raise(amplitude, floor),
     @phase_bits,
@@ -298,7 +299,7 @@ pub fn Thinner.steer_element(
   claim never panics
   claim terminates
 
-  steering.decide(
+  steering.drive_for(
     hashing.element_hash(@key, @array_id, beam, element),
     rule.raise(amplitude, floor),
     @phase_bits,
@@ -368,9 +369,9 @@ pub proof fn no_floor_raises_nothing(
   spec ideal = steering.ideal_phase(slopes, position, calibration)
 
   claim thinner.setting(beam, element, amplitude)
-    == rule.decide(hash, amplitude, thinner.phase_bits)
+    == rule.setting_for(hash, amplitude, thinner.phase_bits)
   claim thinner.steer_element(beam, slopes, element, amplitude, position, calibration, rounding)
-    == steering.decide(hash, amplitude, thinner.phase_bits, ideal, rounding)
+    == steering.drive_for(hash, amplitude, thinner.phase_bits, ideal, rounding)
 }
 
 // These are PatternError's cases, in words that cover a steered switch's four lists.
@@ -477,7 +478,7 @@ inline fn Switch.drive(
   calibration: Phase,
 ) -> Drive {
   ideal = steering.ideal_phase(@slopes, position, calibration)
-  steering.decide(hash, raised, @phase_bits, ideal, @rounding)
+  steering.drive_for(hash, raised, @phase_bits, ideal, @rounding)
 }
 
 simd fn fill_drives(
