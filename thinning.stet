@@ -9,6 +9,7 @@ import ./floats
 import ./hashing { BeamHasher }
 import ./rule
 import ./steering
+import ./switching { Aim, Switch }
 
 // A taper amplitude in units of 2^-32, from 0 to `full_amplitude` inclusive.
 pub type Amplitude = rule.Amplitude
@@ -190,74 +191,14 @@ pub fn Thinner.fill_pattern(
   if settings.size != amplitudes.size { fail :sizes_differ }
   if Int(first_element) + amplitudes.size > 1 << 32 { fail :too_many_elements }
 
-  hasher = BeamHasher(@key, @array_id, beam)
-  fill_settings(hasher, @phase_bits, floor, first_element, amplitudes, edit settings)
+  switch = Switch { hasher: BeamHasher(@key, @array_id, beam), phase_bits: @phase_bits, floor }
+  switching.fill_settings(switch, first_element, amplitudes, edit settings)
 
   prove every i in 0..amplitudes.size {
     settings[i] == @setting(beam, u32(first_element + i), amplitudes[i], floor)
   } by {
     hashing.beam_hasher_is_published(@key, @array_id, beam, u32(first_element + i))
   }
-}
-
-// Eight hashes fill one AVX-512 vector, or two of AVX2's. More at once was no faster.
-const lanes = 8
-
-simd fn fill_settings(
-  hasher: BeamHasher,
-  phase_bits: PhaseBits,
-  floor: Amplitude,
-  first_element: u32,
-  amplitudes: [Amplitude],
-  edit settings: [Setting],
-) {
-  require settings.size == amplitudes.size, Int(first_element) + amplitudes.size <= 1 << 32
-  claim every i in 0..amplitudes.size {
-    settings[i] == fast_setting(hasher, phase_bits, floor, first_element + i, amplitudes[i])
-  }
-
-  var at: Size = 0
-  while at + lanes <= amplitudes.size {
-    invariant every i in 0..at {
-      settings[i] == fast_setting(hasher, phase_bits, floor, first_element + i, amplitudes[i])
-    }
-
-    // Hashing has a loop of its own, because one that stores a Setting isn't vectorized.
-    var hashes = [u64(0); lanes]
-    for k in 0..lanes { hashes[k] = hasher.hash(u32(Int(first_element) + at + k)) }
-
-    // A floor of zero raises nothing, and skipping it saves up to a fifth of a switch's time.
-    if floor == 0 {
-      for k in 0..lanes {
-        settings[at + k] = rule.setting_for(hashes[k], amplitudes[at + k], phase_bits)
-      }
-    } else {
-      for k in 0..lanes {
-        settings[at + k] =
-          rule.setting_for(hashes[k], rule.raise(amplitudes[at + k], floor), phase_bits)
-      }
-    }
-
-    at += lanes
-  }
-
-  for i in at..amplitudes.size {
-    hash = hasher.hash(u32(Int(first_element) + i))
-    settings[i] = rule.setting_for(hash, rule.raise(amplitudes[i], floor), phase_bits)
-  }
-}
-
-// An element's setting depends on nothing else, such as its lane or its place in the buffer.
-spec fn fast_setting(
-  hasher: BeamHasher,
-  phase_bits: PhaseBits,
-  floor: Amplitude,
-  element: Int,
-  amplitude: Amplitude,
-) -> Setting {
-  require 0 <= element < 1 << 32
-
-  rule.setting_for(hasher.hash(u32(element)), rule.raise(amplitude, floor), phase_bits)
 }
 
 // An element's `x`, `y` and `z`, in a unit of your choice.
@@ -435,15 +376,17 @@ pub fn Thinner.steer(
 
   if Int(first_element) + size > 1 << 32 { fail :too_many_elements }
 
-  switch = Switch {
-    hasher: BeamHasher(@key, @array_id, beam),
-    phase_bits: @phase_bits,
-    slopes,
-    rounding,
-    floor,
-  }
-
-  fill_drives(switch, first_element, amplitudes, positions, calibrations, edit drives)
+  switch = Switch { hasher: BeamHasher(@key, @array_id, beam), phase_bits: @phase_bits, floor }
+  aim = Aim { slopes, rounding }
+  switching.fill_drives(
+    switch,
+    aim,
+    first_element,
+    amplitudes,
+    positions,
+    calibrations,
+    edit drives,
+  )
 
   prove every i in 0..amplitudes.size {
     drives[i] == @steer_element(
@@ -459,88 +402,4 @@ pub fn Thinner.steer(
   } by {
     hashing.beam_hasher_is_published(@key, @array_id, beam, u32(first_element + i))
   }
-}
-
-// What all the elements share in one steered switch.
-type Switch {
-  hasher: BeamHasher,
-  phase_bits: PhaseBits,
-  slopes: Slopes,
-  rounding: Rounding,
-  floor: Amplitude,
-}
-
-inline fn Switch.drive(
-  self,
-  hash: u64,
-  raised: Amplitude,
-  position: Position,
-  calibration: Phase,
-) -> Drive {
-  ideal = steering.ideal_phase(@slopes, position, calibration)
-  steering.drive_for(hash, raised, @phase_bits, ideal, @rounding)
-}
-
-simd fn fill_drives(
-  switch: Switch,
-  first_element: u32,
-  amplitudes: [Amplitude],
-  positions: [Position],
-  calibrations: [Phase],
-  edit drives: [Drive],
-) {
-  require amplitudes.size == positions.size == calibrations.size == drives.size
-  require Int(first_element) + amplitudes.size <= 1 << 32
-  claim every i in 0..amplitudes.size {
-    drives[i] == fast_drive(switch, first_element + i, amplitudes[i], positions[i], calibrations[i])
-  }
-
-  var at: Size = 0
-  while at + lanes <= amplitudes.size {
-    invariant every i in 0..at {
-      drives[i]
-        == fast_drive(switch, first_element + i, amplitudes[i], positions[i], calibrations[i])
-    }
-
-    var hashes = [u64(0); lanes]
-    for k in 0..lanes {
-      hashes[k] = switch.hasher.hash(u32(Int(first_element) + at + k))
-    }
-
-    // As in `fill_settings`, a switch with no floor doesn't pay for one.
-    if switch.floor == 0 {
-      for k in 0..lanes {
-        i = at + k
-        drives[i] = switch.drive(hashes[k], amplitudes[i], positions[i], calibrations[i])
-      }
-    } else {
-      for k in 0..lanes {
-        i = at + k
-        raised = rule.raise(amplitudes[i], switch.floor)
-        drives[i] = switch.drive(hashes[k], raised, positions[i], calibrations[i])
-      }
-    }
-
-    at += lanes
-  }
-
-  for i in at..amplitudes.size {
-    hash = switch.hasher.hash(u32(Int(first_element) + i))
-    raised = rule.raise(amplitudes[i], switch.floor)
-    drives[i] = switch.drive(hash, raised, positions[i], calibrations[i])
-  }
-}
-
-// An element's drive depends on nothing else, such as its lane or its place in the buffer.
-spec fn fast_drive(
-  switch: Switch,
-  element: Int,
-  amplitude: Amplitude,
-  position: Position,
-  calibration: Phase,
-) -> Drive {
-  require 0 <= element < 1 << 32
-
-  raised = rule.raise(amplitude, switch.floor)
-  switch.drive(switch.hasher.hash(u32(element)), raised, position, calibration)
 }
