@@ -16,14 +16,32 @@ import ./switching { Aim, Switch }
 // A taper amplitude in units of 2^-32, from 0 to `full_amplitude` inclusive.
 pub type Amplitude = rule.Amplitude
 
+// This is 2^32, and not 0xffff_ffff.
+pub const full_amplitude: Amplitude = rule.full_amplitude
+
 // A phase shifter's number of bits, from 0 to 32.
 pub type PhaseBits = rule.PhaseBits
+
+// A phase in units of 2^-32 of a turn, which is any u32.
+pub type Phase = steering.Phase
+
+// A beam's aim: `x`, `y` and `z` are its phase per unit of distance along each axis.
+pub type Slopes = steering.Slopes
+
+// An element's `x`, `y` and `z`, in a unit of your choice.
+pub type Position = steering.Position
+
+// How an ideal phase becomes a code: `:dithered` by the element's hash, or to the `:nearest`.
+pub type Rounding = steering.Rounding
 
 // Either `:off`, or `:on(step)` with a dither step below 2^phase_bits.
 pub type Setting = rule.Setting
 
-// This is 2^32, and not 0xffff_ffff.
-pub const full_amplitude: Amplitude = rule.full_amplitude
+// What a phase shifter is sent, which is below 2^phase_bits. `u32(code)` gives its number.
+pub type Code = steering.Code
+
+// Either `:off`, or `:on(code)`.
+pub type Drive = steering.Drive
 
 // Returns the amplitude nearest to a fraction from 0 to 1, or the larger of two that are equally
 // near. A window's formula can miss 0 or 1 by a rounding error, so a fraction that's up to 2^-20
@@ -36,9 +54,6 @@ pub fn amplitude_of(fraction: F64) -> Amplitude? {
   floats.amplitude_of(fraction)
 }
 
-// A phase in units of 2^-32 of a turn, which is any u32.
-pub type Phase = steering.Phase
-
 // Returns the phase nearest to a number of turns, or the larger of two that are equally near, and
 // then drops whole turns. Returns none for NaN or an infinity.
 pub fn phase_of(turns: F64) -> Phase? {
@@ -48,9 +63,6 @@ pub fn phase_of(turns: F64) -> Phase? {
 
   floats.phase_of(turns)
 }
-
-// A beam's aim: `x`, `y` and `z` are its phase per unit of distance along each axis.
-pub type Slopes = steering.Slopes
 
 // Returns the slopes that aim a beam along three direction cosines, which needn't have length 1.
 // The wavelength is in the positions' unit. Returns none if a cosine isn't from -1 to 1, if the
@@ -110,17 +122,6 @@ pub fn Thinner.setting(
   rule.setting_for(hashing.element_hash(@key, @array_id, beam, element), raised, @phase_bits)
 }
 
-pub type PatternError = sizes_differ | too_many_elements
-
-PatternError is Shown {
-  fn text(self) -> Text {
-    match self {
-      :sizes_differ => "a pattern needs exactly one setting for each amplitude"
-      :too_many_elements => "an element's number can't be above {u32.max_value()}"
-    }
-  }
-}
-
 // Overwrites `settings` with a beam's pattern. A controller that drives only part of the array
 // passes that part's amplitudes, and the number of its first element. `floor` is as in `setting`.
 pub fn Thinner.fill_pattern(
@@ -161,18 +162,6 @@ pub fn Thinner.fill_pattern(
   }
 }
 
-// An element's `x`, `y` and `z`, in a unit of your choice.
-pub type Position = steering.Position
-
-// How an ideal phase becomes a code: `:dithered` by the element's hash, or to the `:nearest`.
-pub type Rounding = steering.Rounding
-
-// What a phase shifter is sent, which is below 2^phase_bits. `u32(code)` gives its number.
-pub type Code = steering.Code
-
-// Either `:off`, or `:on(code)`.
-pub type Drive = steering.Drive
-
 // Returns one element's drive for a beam. It's on exactly when its `setting` is, at the same floor.
 pub fn Thinner.steer_element(
   self,
@@ -207,19 +196,6 @@ pub fn Thinner.steer_element(
     steering.ideal_phase(slopes, position, calibration),
     rounding,
   )
-}
-
-// These are PatternError's cases, in words that cover a steered switch's four lists.
-pub type SteeringError = sizes_differ | too_many_elements
-
-SteeringError is Shown {
-  fn text(self) -> Text {
-    match self {
-      :sizes_differ =>
-        "steering needs exactly one position, calibration and drive for each amplitude"
-      :too_many_elements => "{PatternError.too_many_elements}"
-    }
-  }
 }
 
 // Overwrites `drives` with each element's drive for a beam. A controller that drives only part of
@@ -295,5 +271,29 @@ pub fn Thinner.steer(
     )
   } by {
     hashing.beam_hasher_is_published(@key, @array_id, beam, u32(first_element + i))
+  }
+}
+
+pub type PatternError = sizes_differ | too_many_elements
+
+PatternError is Shown {
+  fn text(self) -> Text {
+    match self {
+      :sizes_differ => "a pattern needs exactly one setting for each amplitude"
+      :too_many_elements => "an element's number can't be above {u32.max_value()}"
+    }
+  }
+}
+
+// These are PatternError's cases, in words that cover a steered switch's four lists.
+pub type SteeringError = sizes_differ | too_many_elements
+
+SteeringError is Shown {
+  fn text(self) -> Text {
+    match self {
+      :sizes_differ =>
+        "steering needs exactly one position, calibration and drive for each amplitude"
+      :too_many_elements => "{PatternError.too_many_elements}"
+    }
   }
 }
