@@ -13,6 +13,10 @@ pub type PhaseBits = Int where 0 <= it <= 32
 // An element is off, or on with a dither step.
 pub type Setting = off | on(u32)
 
+// How many values each half of a hash can have. Only claims use it, so it can't share a slip with
+// the code.
+pub const half_hash_count = 1 << 32
+
 // The amplitude that decides an element in a switch with this floor. Zero isn't raised, because
 // callers rely on it to keep an element off, such as one that's broken or absent.
 pub inline fn raise(amplitude: Amplitude, floor: Amplitude) -> Amplitude {
@@ -23,7 +27,7 @@ pub inline fn raise(amplitude: Amplitude, floor: Amplitude) -> Amplitude {
 
 // `raised` is the amplitude that `raise` gives.
 pub inline fn setting_for(hash: u64, raised: Amplitude, phase_bits: PhaseBits) -> Setting {
-  claim (result is :on(_)) == (hash / 0x1_0000_0000 < raised)
+  claim (result is :on(_)) == (hash / half_hash_count < raised)
   claim if result is :on(step) { step == hash % (1 << phase_bits) }
   claim is_safe(result, raised, phase_bits)
 
@@ -41,7 +45,7 @@ pub spec fn is_safe(setting: Setting, amplitude: Amplitude, phase_bits: PhaseBit
 
 // Counts the hashes that keep an element, among those below `end`.
 spec fn keeping_hashes(end: Int, raised: Amplitude, phase_bits: PhaseBits) -> Int {
-  require 0 <= end <= 0x1_0000_0000 * 0x1_0000_0000
+  require 0 <= end <= half_hash_count * half_hash_count
   decreases end
 
   if end == 0 { return 0 }
@@ -51,15 +55,16 @@ spec fn keeping_hashes(end: Int, raised: Amplitude, phase_bits: PhaseBits) -> In
 
 // Of all 2^64 hashes, the share that keep an element is exactly raised / 2^32.
 pub proof fn keep_fraction_is_exact(raised: Amplitude, phase_bits: PhaseBits) {
-  claim keeping_hashes(0x1_0000_0000 * 0x1_0000_0000, raised, phase_bits) == raised * 0x1_0000_0000
+  claim keeping_hashes(half_hash_count * half_hash_count, raised, phase_bits)
+    == raised * half_hash_count
 
-  keeping_hashes_come_first(0x1_0000_0000 * 0x1_0000_0000, raised, phase_bits)
+  keeping_hashes_come_first(half_hash_count * half_hash_count, raised, phase_bits)
 }
 
 proof fn keeping_hashes_come_first(end: Int, raised: Amplitude, phase_bits: PhaseBits) {
-  require 0 <= end <= 0x1_0000_0000 * 0x1_0000_0000
+  require 0 <= end <= half_hash_count * half_hash_count
   decreases end
-  claim keeping_hashes(end, raised, phase_bits) == min(end, raised * 0x1_0000_0000)
+  claim keeping_hashes(end, raised, phase_bits) == min(end, raised * half_hash_count)
 
   if end > 0 { keeping_hashes_come_first(end - 1, raised, phase_bits) }
 }

@@ -1,7 +1,7 @@
 // How an element's ideal phase and its hash decide its shifter code. The hash's top half only says
 // whether the element stays on, so dithering by its bottom half keeps the amplitude out of the aim.
 
-import ./rule { Amplitude, PhaseBits }
+import ./rule { Amplitude, PhaseBits, half_hash_count }
 
 // A phase in units of 2^-32 of a turn. It's a whole number, so that every controller adds phases up
 // alike.
@@ -20,7 +20,11 @@ pub type Code = distinct u32
 // An element is off, or on with a shifter code.
 pub type Drive = off | on(Code)
 
+// A whole turn, as a phase. Only claims use this and `gap`.
 const turn = 1 << 32
+
+// The gap between two codes, in a phase that's been multiplied by 2^phase_bits.
+const gap = 1 << 32
 
 pub inline fn ideal_phase(slopes: Slopes, position: Position, calibration: Phase) -> Phase {
   claim result
@@ -66,18 +70,18 @@ inline fn round_phase(hash: u64, phase_bits: PhaseBits, ideal: Phase, rounding: 
 
 // The code that README.md publishes for other implementations.
 spec fn published_code(hash: u64, phase_bits: PhaseBits, ideal: Phase, rounding: Rounding) -> Int {
-  remainder = (ideal << phase_bits) % turn
+  remainder = (ideal << phase_bits) % gap
   goes_up = match rounding {
-    :dithered => hash % turn < remainder
-    :nearest => remainder >= turn / 2
+    :dithered => hash % half_hash_count < remainder
+    :nearest => remainder >= gap / 2
   }
 
-  ((ideal << phase_bits) / turn + Int(goes_up)) % (1 << phase_bits)
+  ((ideal << phase_bits) / gap + Int(goes_up)) % (1 << phase_bits)
 }
 
 // How far a code is from a phase, the shorter way round, in 2^-32ths of the gap between two codes.
 spec fn distance(code: Code, phase: Phase, phase_bits: PhaseBits) -> Int {
-  one_way = (Int(code) * turn - (phase << phase_bits)).abs()
+  one_way = (Int(code) * gap - (phase << phase_bits)).abs()
   min(one_way, (turn << phase_bits) - one_way)
 }
 
@@ -95,11 +99,11 @@ pub proof fn codes_stay_on_aim(
   }
 
   claim if drive_for(hash, raised, phase_bits, ideal, rounding) is :on(code) {
-    distance(code, ideal, phase_bits) < turn
+    distance(code, ideal, phase_bits) < gap
   }
 
   claim if drive_for(hash, raised, phase_bits, ideal, :nearest) is :on(code) {
-    distance(code, ideal, phase_bits) <= turn / 2
+    distance(code, ideal, phase_bits) <= gap / 2
   }
 }
 
@@ -111,7 +115,7 @@ spec fn hashes_giving(
   phase_bits: PhaseBits,
   ideal: Phase,
 ) -> Int {
-  require 0 <= end <= turn * turn
+  require 0 <= end <= half_hash_count * half_hash_count
   decreases end
 
   if end == 0 { return 0 }
@@ -128,17 +132,18 @@ pub proof fn dither_is_unbiased(
   lower: Code,
   upper: Code,
 ) {
-  spec remainder = (ideal << phase_bits) % turn
+  spec remainder = (ideal << phase_bits) % gap
 
   require phase_bits > 0
-  require Int(lower) == (ideal << phase_bits) / turn,
+  require Int(lower) == (ideal << phase_bits) / gap,
     Int(upper) == (Int(lower) + 1) % (1 << phase_bits)
 
-  claim hashes_giving(:on(upper), turn * turn, raised, phase_bits, ideal) == raised * remainder
-  claim hashes_giving(:on(lower), turn * turn, raised, phase_bits, ideal)
-    == raised * (turn - remainder)
+  claim hashes_giving(:on(upper), half_hash_count * half_hash_count, raised, phase_bits, ideal)
+    == raised * remainder
+  claim hashes_giving(:on(lower), half_hash_count * half_hash_count, raised, phase_bits, ideal)
+    == raised * (half_hash_count - remainder)
 
-  count_by_halves(turn, 0, raised, phase_bits, ideal, lower, upper)
+  count_by_halves(half_hash_count, 0, raised, phase_bits, ideal, lower, upper)
 }
 
 // The same counts, among the hashes below the one with these top and bottom halves.
@@ -151,27 +156,27 @@ proof fn count_by_halves(
   lower: Code,
   upper: Code,
 ) {
-  spec remainder = (ideal << phase_bits) % turn
-  spec end = top * turn + bottom
+  spec remainder = (ideal << phase_bits) % gap
+  spec end = top * half_hash_count + bottom
   spec going_up = if top < raised {
     top * remainder + min(bottom, remainder)
   } else {
     raised * remainder
   }
 
-  require 0 <= top, 0 <= bottom <= turn, end <= turn * turn
+  require 0 <= top, 0 <= bottom <= half_hash_count, end <= half_hash_count * half_hash_count
   require phase_bits > 0
-  require Int(lower) == (ideal << phase_bits) / turn,
+  require Int(lower) == (ideal << phase_bits) / gap,
     Int(upper) == (Int(lower) + 1) % (1 << phase_bits)
   decreases end + top
 
   claim hashes_giving(:on(upper), end, raised, phase_bits, ideal) == going_up
   claim hashes_giving(:on(lower), end, raised, phase_bits, ideal)
-    == min(end, raised * turn) - going_up
+    == min(end, raised * half_hash_count) - going_up
 
   if bottom > 0 {
     count_by_halves(top, bottom - 1, raised, phase_bits, ideal, lower, upper)
   } else if top > 0 {
-    count_by_halves(top - 1, turn, raised, phase_bits, ideal, lower, upper)
+    count_by_halves(top - 1, half_hash_count, raised, phase_bits, ideal, lower, upper)
   }
 }

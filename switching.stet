@@ -4,6 +4,9 @@ import ./hashing { BeamHasher }
 import ./rule { Amplitude, PhaseBits, Setting }
 import ./steering { Drive, Phase, Position, Rounding, Slopes }
 
+// How many element numbers there are, since each is hashed as a u32.
+pub const element_count = 1 << 32
+
 // What all the elements share in one switch.
 pub data Switch { hasher: BeamHasher, phase_bits: PhaseBits, floor: Amplitude }
 
@@ -41,7 +44,7 @@ pub simd fn fill_settings(
   amplitudes: [Amplitude],
   edit settings: [Setting],
 ) {
-  require settings.size == amplitudes.size, Int(first_element) + amplitudes.size <= 1 << 32
+  require settings.size == amplitudes.size, Int(first_element) + amplitudes.size <= element_count
   claim every i in 0..amplitudes.size {
     settings[i] == fast_setting(switch, first_element + i, amplitudes[i])
   }
@@ -81,7 +84,7 @@ pub simd fn fill_drives(
   edit drives: [Drive],
 ) {
   require amplitudes.size == positions.size == calibrations.size == drives.size
-  require Int(first_element) + amplitudes.size <= 1 << 32
+  require Int(first_element) + amplitudes.size <= element_count
   claim every i in 0..amplitudes.size {
     drives[i]
       == fast_drive(switch, aim, first_element + i, amplitudes[i], positions[i], calibrations[i])

@@ -1,5 +1,7 @@
 // Thins and steers an antenna or sonar array: decides which elements stay on, and which shifter
 // code or dither step each one gets, from a keyed hash of array, beam and element.
+//
+// The claims write out their limits, so that they don't follow a slip in the code's constants.
 
 pub module
 
@@ -11,7 +13,7 @@ import ./floats
 import ./hashing { BeamHasher }
 import ./rule
 import ./steering
-import ./switching { Aim, Switch }
+import ./switching { Aim, Switch, element_count }
 
 // A taper amplitude in units of 2^-32, from 0 to `full_amplitude` inclusive.
 pub type Amplitude = rule.Amplitude
@@ -150,7 +152,7 @@ pub fn Thinner.fill_pattern(
   claim terminates
 
   if settings.size != amplitudes.size { fail :sizes_differ }
-  if Int(first_element) + amplitudes.size > 1 << 32 { fail :too_many_elements }
+  if Int(first_element) + amplitudes.size > element_count { fail :too_many_elements }
 
   switch = Switch { hasher: BeamHasher(@key, @array_id, beam), phase_bits: @phase_bits, floor }
   switching.fill_settings(switch, first_element, amplitudes, edit settings)
@@ -244,7 +246,7 @@ pub fn Thinner.steer(
     fail :sizes_differ
   }
 
-  if Int(first_element) + size > 1 << 32 { fail :too_many_elements }
+  if Int(first_element) + size > element_count { fail :too_many_elements }
 
   switch = Switch { hasher: BeamHasher(@key, @array_id, beam), phase_bits: @phase_bits, floor }
   aim = Aim { slopes, rounding }
