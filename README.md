@@ -1,8 +1,29 @@
 # thinning
-Steers and thins an antenna or sonar array of any shape. At each beam switch it decides which elements stay on, and gives each of those the code for its phase shifter, from a keyed hash of array, beam and element. The density of live elements follows your taper, dithered rounding spreads out quantization lobes without biasing the aim, and any controller with the same key can recompute the same codes, with no stored patterns.
+This Stet package thins and steers an antenna or sonar array of any shape.
+
+An array forms a beam by combining the signals of many small elements. To keep the beam from leaking in other directions, designers make the elements weaker toward the edges. That profile of strengths is called a *taper*, and an element's strength is its *amplitude*. *Thinning* gets much the same effect by switching elements off at random, so that one whose amplitude is a half has an even chance of staying on. The live elements then all run at full strength, and fewer of them have to be driven.
+
+To aim the beam, each live element has a *phase shifter*, which can only be set to a few evenly spaced phases. The number that chooses one is its *code*. Always rounding to the nearest code makes a regular error, which sends false beams, or *quantization lobes*, in other directions. *Dither* rounds up or down at random, which spreads those lobes out and doesn't bias the aim.
+
+You give the package each element's amplitude and position. At each beam switch, it says which elements stay on, and gives each of those its code. Its random choices come from a keyed hash of array, beam and element, so any controller with the same key works out the same codes, with no stored patterns.
+
+## Seeing a thinned array
+Run this command in the package's folder. It draws a round array for two beams, with a digit for each live element and a dot for each that's off.
+
+```sh
+stet run demo/main.stet
+```
 
 ## Steering a beam
-Add the package with `stet add PATH/TO/THIS/FOLDER arrays/thinning`.
+Create a program, and add the package to it.
+
+```sh
+stet new my_array tool empty
+cd my_array
+stet add PATH/TO/THIS/FOLDER arrays/thinning
+```
+
+Save this as src/main.stet, and run it with `stet run`. It steers a line of eight elements that stand half a wavelength apart and have 3-bit shifters, and prints the line in its last comment.
 
 ```stet
 import arrays/thinning { Drive, Phase, Position, Thinner }
@@ -25,6 +46,8 @@ fn main() {
 }
 ```
 
+The first two elements are off, and the others are on with the codes shown. The aim is given as its *direction cosines*, which are the cosines of its angles to the x, y and z axes. The beam number is yours to choose, and only serves to draw the random choices.
+
 | Call | What it does |
 |-|-|
 | `Thinner(key, array_id, phase_bits)` | Describes an array whose phase shifters have 0 to 32 bits. |
@@ -34,16 +57,17 @@ fn main() {
 | `phase_of(turns)` | Rounds a float to the nearest phase, or to the larger of two that are equally near, and then drops whole turns. It returns none only for NaN and the infinities. |
 | `amplitude_of(fraction)` | Rounds a float to the nearest amplitude, or to the larger of two that are equally near. A float that's below 0 or above 1 by at most 2^-20 (about 1e-6) gives zero or full amplitude. It returns none for any that's farther out, and for NaN. |
 
-- A phase is a whole number of 2^-32ths of a turn. An element's calibration is a phase, and a slope is the phase per unit along one axis.
+- A phase is a whole number of 2^-32ths of a turn. An element's calibration is a phase that's added to correct it, as for the length of its cable. A slope is the beam's phase per unit along one axis.
 - A position is three `i32`s, in a unit of your choice. A slope can be rounded by 2^-33 of a turn per unit, so it can move the phase of an element 2^24 units from the origin by 0.7°. Put the origin near the array, and choose a unit no finer than you need.
 - An amplitude is a whole number of 2^-32ths, from 0 to `full_amplitude`, which is **2^32 and not `0xffff_ffff`**.
-- `amplitude_of`'s limit of 2^-20 allows for the rounding in a window that's worked out in 32-bit floats. A taper that really goes negative, such as a flat-top window, can't be had by thinning, and is refused.
+- `amplitude_of`'s limit of 2^-20 allows for the rounding in a window (a taper's formula) that's worked out in 32-bit floats. A taper that really goes negative, such as a flat-top window, can't be had by thinning, and is refused.
+- `slopes_of` makes no such allowance, and refuses a cosine that's even just beyond -1 or 1. If your directions have rounding error, clamp them first, as in `cosine.clamp(-1.0, 1.0)`.
 - A `Code` is already dithered, so send `u32(code)` to the shifter as it is. Have your driver take a `Code`, and it can't be given a dither step by mistake.
 
 If your controllers' math libraries differ, work out the taper and the cosines once, and give them all the same numbers.
 
 ## Choosing a rounding
-Dither lowers the lobes that rounding makes, but costs more toward the aim. This is how far the beam is below a perfect one from the same live elements, on a 1,024-element Hamming line at half-wavelength spacing, aimed at a cosine of 0.1875:
+Dither lowers the lobes that rounding makes, but costs more toward the aim. This is how far the beam is below a perfect one from the same live elements, on a 1,024-element Hamming line at half-wavelength spacing, aimed at a cosine of 0.1875. The figures are for one key and one beam, which are the example's, and others will differ.
 
 | Phase bits | `:dithered`, the default | `:nearest` |
 |-|-|-|
@@ -53,6 +77,7 @@ Dither lowers the lobes that rounding makes, but costs more toward the aim. This
 
 - **At 1 bit, both roundings leave a mirror lobe as high as the beam,** at a cosine of -0.1875. So there dither costs more without lowering the worst lobe, and you may prefer `rounding: :nearest`.
 - At 2 and 3 bits, `:nearest` leaves a lobe only about 11 dB and 17 dB below a perfect beam, and dither keeps every lobe more than 20 dB below.
+- **That 20 dB isn't guaranteed.** At 2 bits it holds for beam 42, but for only half of beams 0 to 39. The worst of those has a lobe that's 17.3 dB down.
 
 ## Thinning without steering
 These calls keep the same elements on, but give each a dither step in place of a code.
@@ -64,14 +89,13 @@ These calls keep the same elements on, but give each a dither step in place of a
 
 A dither step is drawn evenly from 0 to 2^phase_bits - 1. Don't send it to a shifter or add it to a code, which would leave no main beam.
 
-`stet build demo/main.stet -o tmp/demo && tmp/demo` draws a thinned round array.
-
 ## Filling in thin edges
 A deep taper leaves the edges of an array nearly empty. To fill them in and narrow the beam, give a switch a floor, as in `thinner.fill_pattern(beam, amplitudes, edit settings, floor: thinning.full_amplitude / 4)`. `steer`, `steer_element` and `setting` take one too.
 
 - **Give the floor by its name, as `floor:`.** In `fill_pattern` and `steer`, the argument after the buffer is `first_element`. So `fill_pattern(beam, amplitudes, edit settings, 1 << 30)` gives the pattern of elements 2^30 and up, with no floor and no warning.
 - The floor is an amplitude. An element whose amplitude is below it is raised to it for that switch, and your amplitudes aren't changed.
 - **Amplitude zero isn't raised, and stays off at any floor.** A Hann or Blackman window is zero at its ends, and `amplitude_of` gives zero for any fraction below 2^-33, as in a steep Gaussian's tails. If a floor should fill in such elements, give them an amplitude of 1 (2^-32).
+- **To keep an element off, give it exactly zero.** Rounding can leave a window's end just above zero, such as 2^-26, and a floor raises that like any other amplitude.
 - The floor isn't hashed, so raising it only adds elements. Those that were on keep their steps and codes.
 - Give the same floor to all the controllers of an array.
 
@@ -104,6 +128,8 @@ bench/main.stet measured these on one Xeon core, with no floor. A floor adds abo
 Apart from that one division, the arithmetic is exact, and `mod` is never negative. Working out `phase_of` as it's written in floats would round the sum, or overflow.
 
 ## What's proved
+`stet prove --thorough` proves these for every input.
+
 Which elements stay on:
 - An element stays on exactly when the top 32 bits of its hash are below its `raised` amplitude, so the share of hashes that keep it is exactly that. With no floor, that's its own amplitude.
 - Amplitude zero is never on, and full amplitude is never off, at any floor.
@@ -133,15 +159,17 @@ Failures and memory:
 The exact shares are among all 2^64 possible hashes, so a real array only comes close to them. The proofs are about the source, and take the claims of Stet's standard library as given. In them, "SipHash-2-4" means that library's specification of it.
 
 ## What's only tested
-- That the standard library's specification is the SipHash that others implement. It's tested on its authors' reference vector and on answers from OpenSSL.
-- That the built program's vector instructions do what the proved source says. That's tested on random inputs with AVX-512 and AVX2, where the machine has them, and on a million elements in one call, both with and without a floor. With no floor, it's also tested on a sample from a run of all 2^32 element numbers. The tests also run optimized and as Wasm. None runs the version for an x86 processor without AVX2, or a build for ARM or JavaScript.
-- That real hashes behave like random ones: the share of live elements follows the raised amplitude, dither steps are even, and another key, array or beam gives an unrelated pattern.
-- That 2^-20 is enough for a window in 32-bit floats. It's tested on 1,024-element Blackman and Nuttall windows, and on a Hamming window's center.
-- That dropping whole turns loses nothing else: `trunc` and subtracting it are exact, and no float of 2^52 or more has a fraction. For floats of every size, `phase_of` is compared with a version that works from the float's bits.
-- That the codes form a beam. The figures in "Choosing a rounding" are tested on that one line, with one key and beam.
-- That `steer_element` dithers unless you say otherwise.
-- That the compiler refuses a dither step, or a buffer of them, where codes are wanted.
-- The wording of the errors, and the example above.
+`stet test --thorough --scripts` checks these on some inputs.
+
+- The standard library's specification is the SipHash that others implement. That's tested on its authors' reference vector and on answers from OpenSSL.
+- The built program's vector instructions do what the proved source says. That's tested on random inputs with AVX-512 and AVX2, where the machine has them, and on a million elements in one call, both with and without a floor. With no floor, it's also tested on a sample from a run of all 2^32 element numbers. The tests also run optimized and as Wasm. None runs the version for an x86 processor without AVX2, or a build for ARM or JavaScript.
+- Real hashes behave like random ones: the share of live elements follows the raised amplitude, dither steps are even, and another key, array or beam gives an unrelated pattern.
+- The limit of 2^-20 is enough for a window in 32-bit floats. That's tested on 1,024-element Blackman and Nuttall windows, and on a Hamming window's center.
+- Dropping whole turns loses nothing else: `trunc` and subtracting it are exact, and no float of 2^52 or more has a fraction. For floats of every size, `phase_of` is compared with a version that works from the float's bits.
+- The codes form a beam. The figures in "Choosing a rounding" are tested on that one line, with one key, and only for the beams that it names.
+- `steer_element` dithers unless you say otherwise.
+- The compiler refuses a dither step, or a buffer of them, where codes are wanted.
+- Each error's message says what was wrong, and the example above prints what it says.
 
 ## What's checked at run time
 An amplitude, a floor or a number of phase bits that's out of range panics where your code makes it. For a number from outside, use `Amplitude.of(n)` or `PhaseBits.of(n)`, which return none instead.
